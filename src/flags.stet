@@ -1,0 +1,64 @@
+// Sets of build flags. Flags are numbered from 0, and a set is a mask with a bit for each.
+import u128 { U128 }
+
+const max_components = 128
+
+// How many optional components a product has. Its flags are the numbers below that count.
+pub type ComponentCount = Int where 0 <= it <= max_components
+
+// A flag that isn't one of the numbers below `component_count`.
+pub data UnknownFlag { flag: Int, component_count: ComponentCount }
+
+pub UnknownFlag is Shown {
+  fn text(self) -> Text {
+    "there's no flag {@flag} among {@component_count.with_noun("component", "components")}"
+  }
+}
+
+// The flags that are enabled in a build. Flag n is bit n of the mask.
+pub data Flags { mask: U128 = u128.zero }
+
+pub Flags is Shown {
+  fn text(self) -> Text { "\{{@list().map(flag => "{flag}").join(", ")}}" }
+}
+
+// Returns the set of these flags, which may be in any order and may repeat.
+pub fn Flags.of(flags: [Int]) -> Flags fails UnknownFlag {
+  var mask = u128.zero
+  for flag in flags {
+    if not (0 <= flag < max_components) {
+      fail UnknownFlag { flag, component_count: max_components }
+    }
+
+    mask = mask.bit_or(U128 { low: 1 }.shl(flag))
+  }
+
+  Flags { mask }
+}
+
+pub fn Flags.has(self, flag: Int) -> Bool {
+  match flag {
+    0..=63 => (@mask.low >> flag) & 1 == 1
+    64..=127 => (@mask.high >> (flag - 64)) & 1 == 1
+    else => false
+  }
+}
+
+pub fn Flags.count(self) -> Int { @mask.count_ones() }
+
+// Returns the enabled flags, lowest first.
+pub fn Flags.list(self) -> List<Int> {
+  var flags = List<Int>()
+  for flag in 0..@mask.bit_width() {
+    if @has(flag) { flags.push(flag) }
+  }
+
+  flags
+}
+
+// Fails with the lowest flag that a product with so many components doesn't have.
+pub fn Flags.check_within(self, component_count: ComponentCount) fails UnknownFlag {
+  for flag in component_count..max_components {
+    if @has(flag) { fail UnknownFlag { flag, component_count } }
+  }
+}

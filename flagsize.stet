@@ -3,7 +3,9 @@
 pub module
 
 import ./src/flags
+import ./src/fraction
 
 pub type ComponentCount = flags.ComponentCount
 pub type Flags = flags.Flags
+pub type Fraction = fraction.Fraction
 pub type UnknownFlag = flags.UnknownFlag

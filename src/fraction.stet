@@ -1,0 +1,37 @@
+// Exact fractions. Measurements are whole bytes, but the costs that they imply needn't be.
+import big { Integer }
+
+// A fraction in lowest terms, with a positive denominator, so `==` compares values.
+pub type Fraction { pub readonly numerator: Integer, pub readonly denominator: Integer }
+
+pub Fraction is Equal
+
+pub Fraction is Shown {
+  fn text(self) -> Text {
+    if @denominator == Integer.from_int(1) { "{@numerator}" } else { "{@numerator}/{@denominator}" }
+  }
+}
+
+pub fn Fraction.new(numerator: Integer, denominator: Integer) -> Fraction {
+  require not denominator.is_zero()
+
+  common = numerator.magnitude.gcd(denominator.magnitude)
+  divisor = Integer.from_sign_and_magnitude(denominator.negative, common)
+  Fraction {
+    numerator: divide_exactly(numerator, divisor),
+    denominator: divide_exactly(denominator, divisor),
+  }
+}
+
+// Returns none if the fraction isn't a whole number, or doesn't fit in an Int.
+pub fn Fraction.to_int(self) -> Int? {
+  division = try @numerator.div_rem_truncated(@denominator)
+  if division.remainder.is_zero() { division.quotient.to_int() } else { none }
+}
+
+// Divides by a number that the caller knows to be a factor. It panics rather than round.
+pub fn divide_exactly(multiple: Integer, factor: Integer) -> Integer {
+  division = multiple.div_rem_truncated(factor) else panic("a factor is never 0")
+  if not division.remainder.is_zero() { panic("a factor leaves no remainder") }
+  division.quotient
+}

@@ -1,0 +1,47 @@
+fn Solutions.shown(self, weights: [Int]) -> Text {
+  if @value_of(weights) is some(value) { "{value}" } else { "open" }
+}
+
+test "a sum can be determined while its terms are open" {
+  var solutions = Solutions(3)
+  expect solutions.add([1, 1, 0], 5) == :narrowed
+  expect solutions.add([0, 1, 1], 8) == :narrowed
+  expect solutions.shown([1, 0, -1]) == "-3" and solutions.shown([0, 0, 0]) == "0"
+  expect solutions.shown([1, 0, 0]) == "open" and solutions.shown([1, 1, 1]) == "open"
+
+  expect solutions.add([1, 0, 1], 4) == :narrowed
+  expect solutions.shown([1, 0, 0]) == "1/2" and solutions.shown([1, 1, 1]) == "17/2"
+}
+
+test "an equation that follows from the others, or contradicts them, changes nothing" {
+  var solutions = Solutions(3)
+  _ = solutions.add([1, 1, 0], 5)
+  _ = solutions.add([0, 1, 1], 8)
+  before = solutions
+  expect solutions.add([1, 2, 1], 13) == :redundant
+  expect solutions.add([1, 2, 1], 14) == :contradicted
+  expect solutions.add([0, 0, 0], 1) == :contradicted
+  expect solutions == before
+}
+
+test "equations made from hidden values give them back" (hidden: [i32; 4], rows: List<[i8; 4]>) {
+  var solutions = Solutions(4), rank = 0
+  for row in rows {
+    weights = row.map(weight => Int(weight))
+    var total = 0
+    for at, weight in weights { total += weight * hidden[at] }
+
+    effect = solutions.add(weights, total)
+    expect effect != :contradicted and solutions.shown(weights) == "{total}"
+    rank += Int(effect == :narrowed)
+  }
+
+  var known = 0
+  for axis, value in hidden {
+    found = solutions.value_of(List.filled_by(4, at => Int(at == axis))) else continue
+    expect found.to_int() == Int(value)
+    known += 1
+  }
+
+  expect (known == 4) == (rank == 4)
+}

@@ -1,0 +1,50 @@
+import flagsize { Conflict, Flags, UnknownFlag, fit }
+import ./helpers { answer, build }
+
+test "a size is the base plus each flag's cost, which may be negative" {
+  model = fit(3, [build([], 1000), build([0], 1200), build([1], 1030), build([2], 900)])
+  expect model.size_of(Flags.of([0, 1])) == :size(1230)
+  expect model.size_of(Flags.of([0, 1, 2])) == :size(1130)
+}
+
+test "a size can be determined when no single cost is" {
+  model = fit(4, [build([0, 1], 30), build([2, 3], 70), build([0, 2], 40)])
+  expect answer(model, [1, 3]) == "60 bytes"
+  expect answer(model, [0, 3]) == `unknown until {0, 3} is measured`
+}
+
+// Counting each flag's builds modulo 2 would wrongly find that these three give the empty build.
+test "builds that only cancel as bits determine nothing more" {
+  model = fit(4, [build([3], 1), build([0, 1, 3], 5), build([1, 2, 3], 7)])
+  expect model.size_of(Flags.of([0, 2, 3])) is :measure(_)
+}
+
+test "a product with no components has just a base" {
+  expect fit(0, []).size_of(Flags {}) == :measure(Flags {})
+  expect fit(0, [build([], 0), build([], 0)]).size_of(Flags {}) == :size(0)
+}
+
+test "a size that no build could have is reported exactly" {
+  halves = fit(3, [build([], 100), build([0, 1], 101), build([1, 2], 101), build([0, 2], 101)])
+  expect answer(halves, [0]) == "201/2 bytes, which no build can be"
+
+  shrinking = fit(2, [build([], 100), build([0], 40), build([1], 40)])
+  expect answer(shrinking, [0, 1]) == "-20 bytes, which no build can be"
+
+  huge = fit(2, [build([], 0), build([0], Int.max_value()), build([1], 1)])
+  expect huge.size_of(Flags.of([0])) == :size(Int.max_value())
+  expect answer(huge, [0, 1]) == "9223372036854775808 bytes, which no build can be"
+}
+
+test "components that interact by a single byte conflict" {
+  measured = [build([], 100), build([0], 110), build([1], 120), build([0, 1], 131)]
+  expect fit(2, measured) fails Conflict(conflict) and conflict.groups == [measured]
+}
+
+test "a flag outside the declared count is rejected" {
+  count = each(0, 5, 64, 127)
+  unknown = UnknownFlag { flag: count, component_count: count }
+  measured = [build([], 1), build([], 2), build([count], 3)]
+  expect fit(count, measured) fails UnknownFlag(found) and found == unknown
+  expect fit(count, [build([], 1)]).size_of(Flags.of([count])) fails unknown
+}

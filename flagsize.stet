@@ -49,7 +49,7 @@ pub fn fit(component_count: ComponentCount, measured: [Build]) -> Model
 
   match solve(component_count, measured) {
     :solved(solutions) => Model { component_count, solutions }
-    :contradiction(group) => fail Conflict { groups: [group] }
+    :contradiction(_) => fail conflicts.explain(component_count, measured)
   }
 }
 

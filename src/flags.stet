@@ -30,7 +30,7 @@ pub fn Flags.of(flags: [Int]) -> Flags fails UnknownFlag {
       fail UnknownFlag { flag, component_count: max_components }
     }
 
-    mask = mask.bit_or(U128 { low: 1 }.shl(flag))
+    mask = mask.bit_or(only(flag))
   }
 
   Flags { mask }
@@ -45,6 +45,11 @@ pub fn Flags.has(self, flag: Int) -> Bool {
 }
 
 pub fn Flags.count(self) -> Int { @mask.count_ones() }
+
+pub fn Flags.without(self, flag: Int) -> Flags {
+  if not @has(flag) { return self }
+  Flags { mask: @mask.bit_xor(only(flag)) }
+}
 
 // Returns the enabled flags, lowest first.
 pub fn Flags.list(self) -> List<Int> {
@@ -62,3 +67,5 @@ pub fn Flags.check_within(self, component_count: ComponentCount) fails UnknownFl
     if @has(flag) { fail UnknownFlag { flag, component_count } }
   }
 }
+
+fn only(flag: Int) -> U128 { U128 { low: 1 }.shl(flag) }

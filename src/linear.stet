@@ -33,6 +33,14 @@ pub fn Solutions.value_of(self, weights: [Int]) -> Fraction? {
   Fraction(weighted_sum(weights, @point), @denominator)
 }
 
+// Returns one unknown's value, or none if it differs between solutions.
+pub fn Solutions.value_at(self, unknown: Int) -> Fraction? {
+  require 0 <= unknown < @point.size
+
+  if @directions.any(direction => not direction[unknown].is_zero()) { return none }
+  Fraction(@point[unknown], @denominator)
+}
+
 // Keeps the solutions whose weighted sum is `total`, unless that would leave none.
 pub fn Solutions.add(edit self, weights: [Int], total: Int) -> Effect {
   require weights.size == @point.size

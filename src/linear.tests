@@ -38,7 +38,8 @@ test "equations made from hidden values give them back" (hidden: [i32; 4], rows:
 
   var known = 0
   for axis, value in hidden {
-    found = solutions.value_of(List.filled_by(4, at => Int(at == axis))) else continue
+    expect solutions.value_at(axis) == solutions.value_of(List.filled_by(4, at => Int(at == axis)))
+    found = solutions.value_at(axis) else continue
     expect found.to_int() == Int(value)
     known += 1
   }

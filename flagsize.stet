@@ -26,7 +26,8 @@ pub type Answer =
   // They all give this number of bytes, but it's negative, fractional or too large for an Int. So
   // the product's real sizes aren't additive, though no measurement shows it yet.
   | impossible(Fraction)
-  // They disagree. Measuring a build with these flags would settle it.
+  // They disagree. Measuring a build with these flags would settle it. They're the flags that were
+  // asked about, less those whose own costs are known.
   | measure(Flags)
 
 pub Answer is Shown {
@@ -56,6 +57,27 @@ pub fn fit(component_count: ComponentCount, measured: [Build]) -> Model
 // Says how big a build with just these flags is, or what to measure to find out.
 pub fn Model.size_of(self, enabled: Flags) -> Answer fails UnknownFlag {
   enabled.check_within(@component_count)
-  bytes = @solutions.value_of(weights_of(enabled, @component_count)) else return :measure(enabled)
+  weights = weights_of(enabled, @component_count)
+  bytes = @solutions.value_of(weights) else return :measure(@without_known_costs(enabled))
   if bytes.to_int() is some(whole) and whole >= 0 { :size(whole) } else { :impossible(bytes) }
+}
+
+// Returns the bytes that a flag adds to any build, or none if the measurements leave that open.
+// For the base cost, ask for the size of `Flags {}`.
+pub fn Model.cost_of(self, flag: Int) -> Fraction? fails UnknownFlag {
+  if not (0 <= flag < @component_count) {
+    fail UnknownFlag { flag, component_count: @component_count }
+  }
+
+  @solutions.value_at(flag + 1)
+}
+
+// The two sets' sizes differ by a known amount, so measuring either one gives the other's.
+fn Model.without_known_costs(self, enabled: Flags) -> Flags {
+  var missing = enabled
+  for flag in 0..@component_count {
+    if @solutions.determines(flag + 1) { missing = missing.without(flag) }
+  }
+
+  missing
 }

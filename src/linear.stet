@@ -37,8 +37,14 @@ pub fn Solutions.value_of(self, weights: [Int]) -> Fraction? {
 pub fn Solutions.value_at(self, unknown: Int) -> Fraction? {
   require 0 <= unknown < @point.size
 
-  if @directions.any(direction => not direction[unknown].is_zero()) { return none }
-  Fraction(@point[unknown], @denominator)
+  if @determines(unknown) { Fraction(@point[unknown], @denominator) } else { none }
+}
+
+// Returns true if an unknown has the same value in every solution.
+pub fn Solutions.determines(self, unknown: Int) -> Bool {
+  require 0 <= unknown < @point.size
+
+  @directions.all(direction => direction[unknown].is_zero())
 }
 
 // Keeps the solutions whose weighted sum is `total`, unless that would leave none.

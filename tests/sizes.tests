@@ -1,4 +1,4 @@
-import flagsize { Conflict, Flags, UnknownFlag, fit }
+import flagsize { Build, Conflict, Flags, UnknownFlag, fit }
 import ./helpers { answer, build }
 
 test "a size is the base plus each flag's cost, which may be negative" {
@@ -11,6 +11,19 @@ test "a size can be determined when no single cost is" {
   model = fit(4, [build([0, 1], 30), build([2, 3], 70), build([0, 2], 40)])
   expect answer(model, [1, 3]) == "60 bytes"
   expect answer(model, [0, 3]) == `unknown until {0, 3} is measured`
+}
+
+test "a refusal names the flags whose costs are missing, and measuring them settles it" {
+  measured: List<Build> = [build([], 1000), build([0], 1200), build([1], 1030)]
+  expect answer(fit(4, measured), [0, 1, 2, 3]) == `unknown until {2, 3} is measured`
+  expect answer(fit(4, measured + [build([2, 3], 1500)]), [0, 1, 2, 3]) == "1,730 bytes"
+}
+
+test "a flag's cost can be known while the base isn't" {
+  model = fit(3, [build([0], 500), build([0, 1], 470)])
+  expect model.cost_of(1)?.to_int() == -30
+  expect model.cost_of(0) is none and model.cost_of(2) is none
+  expect answer(model, [1]) == `unknown until {} is measured`
 }
 
 // Counting each flag's builds modulo 2 would wrongly find that these three give the empty build.
@@ -47,4 +60,6 @@ test "a flag outside the declared count is rejected" {
   measured = [build([], 1), build([], 2), build([count], 3)]
   expect fit(count, measured) fails UnknownFlag(found) and found == unknown
   expect fit(count, [build([], 1)]).size_of(Flags.of([count])) fails unknown
+  expect fit(count, []).cost_of(count) fails unknown
+  expect fit(count, []).cost_of(-1) fails UnknownFlag { flag: -1, component_count: count }
 }

@@ -1,0 +1,53 @@
+// Times the package on 128 components. Dense builds are the slowest kind to fit.
+import flagsize { Build, Conflict, Flags, fit }
+import random
+
+fn dense_builds(count: Size) -> List<Build> {
+  var rng = random.new(1)
+  costs = List.filled_by(128, _ => rng.below(1_000_000))
+  List.filled_by(count, _ => {
+    var flags = Flags {}, bytes = 5_000_000
+    flags.mask.high = rng.next()
+    flags.mask.low = rng.next()
+    for flag in flags.list() { bytes += costs[flag] }
+    Build { flags, bytes }
+  })
+}
+
+fn time(label: Str, work: fn() -> Text) {
+  start = Clock.monotonic()
+  outcome = work()
+  Console.print("{label}: {outcome} in {(Clock.monotonic() - start).ms()} ms")
+}
+
+fn fit_outcome(builds: [Build]) -> Text {
+  _ = fit(128, builds) catch e {
+    return match e {
+      Conflict(conflict) => "a conflict of {conflict.groups[0].size} builds"
+      else => panic("every flag is below 128")
+    }
+  }
+
+  "fitted"
+}
+
+fn main() {
+  var builds = dense_builds(100_000)
+  for count in [129, builds.size] { time("{count} builds", () => fit_outcome(builds[..count])) }
+
+  for count in [64, 129] {
+    model = fit(128, builds[..count])
+    time("10000 questions of {count} builds", () => {
+      answered = builds[..10_000].count(build => {
+        (model.size_of(build.flags) catch _ { panic("every flag is below 128") }) is :size(_)
+      })
+
+      "{answered} answered"
+    })
+  }
+
+  builds[0].bytes += 1
+  for count in [130, builds.size] {
+    time("{count} builds, one of them wrong", () => fit_outcome(builds[..count]))
+  }
+}

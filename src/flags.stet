@@ -24,6 +24,11 @@ pub Flags is Shown {
 
 // Returns the set of these flags, which may be in any order and may repeat.
 pub fn Flags.of(flags: [Int]) -> Flags fails UnknownFlag {
+  claim fails == flags.any(flag => flag < 0 or flag >= 128)
+  claim if succeeds {
+    every flag: Int { result.has(flag) == flags.has(flag) }
+  }
+
   var mask = u128.zero
   for flag in flags {
     if not (0 <= flag < max_components) {
@@ -47,6 +52,8 @@ pub fn Flags.has(self, flag: Int) -> Bool {
 pub fn Flags.count(self) -> Int { @mask.count_ones() }
 
 pub fn Flags.without(self, flag: Int) -> Flags {
+  claim every other: Int { result.has(other) == (@has(other) and other != flag) }
+
   if not @has(flag) { return self }
   Flags { mask: @mask.bit_xor(only(flag)) }
 }
@@ -63,9 +70,17 @@ pub fn Flags.list(self) -> List<Int> {
 
 // Fails with the lowest flag that a product with so many components doesn't have.
 pub fn Flags.check_within(self, component_count: ComponentCount) fails UnknownFlag {
+  claim succeeds == @is_within(component_count)
+
   for flag in component_count..max_components {
     if @has(flag) { fail UnknownFlag { flag, component_count } }
   }
 }
 
 fn only(flag: Int) -> U128 { U128 { low: 1 }.shl(flag) }
+
+pub spec fn Flags.is_within(self, component_count: Int) -> Bool {
+  every flag in 0..128 {
+    if @has(flag) { flag < component_count }
+  }
+}

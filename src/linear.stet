@@ -5,6 +5,8 @@
 //
 // All of the numbers are integers over one shared denominator, as in Bareiss's elimination. Each is
 // then a determinant of the input, so 129 equations of 0s and 1s need only about 400 bits.
+part linear_proofs
+
 import big { Integer }
 import ./fraction { Fraction, divide_exactly }
 
@@ -12,62 +14,161 @@ type Vector = List<Integer>
 
 // The solutions are `point / denominator`, plus any multiples of the directions.
 pub type Solutions { point: Vector, denominator: Integer, directions: List<Vector> }
+  claim @denominator.value() != 0
+  claim every direction in @directions { direction.size == @point.size }
 
 // What an equation did. Only one that `narrowed` the solutions changed them.
 pub type Effect = narrowed | redundant | contradicted
 
 // Returns the solutions of no equations, in which every unknown is free.
 pub fn Solutions.new(unknown_count: Size) -> Solutions {
-  Solutions {
+  claim result.unknown_count() == unknown_count
+  claim every x: Assignment { result.has(x) == (x.numerators.size == unknown_count) }
+
+  solutions = Solutions {
     point: List.filled(unknown_count, Integer.from_int(0)),
     denominator: Integer.from_int(1),
     directions: List.filled_by(unknown_count, axis => unit_vector(unknown_count, axis)),
   }
+
+  prove every x: Assignment { solutions.has(x) == (x.numerators.size == unknown_count) } by {
+    axes_reach_everything(solutions, x)
+  }
+
+  solutions
 }
 
 // Returns the weighted sum of the unknowns, or none if it differs between solutions.
 pub fn Solutions.value_of(self, weights: [Int]) -> Fraction? {
   require weights.size == @point.size
+  claim if result is some(value) {
+    every x: Assignment {
+      if @has(x) { value.equals(x.sum(weights), x.denominator) }
+    }
+  } else {
+    @leaves_open(weights)
+  }
 
-  if @find_pivot(weights) is not none { return none }
-  Fraction(weighted_sum(weights, @point), @denominator)
+  if @find_pivot(weights) is some(at) {
+    proof direction_changes_sum(self, weights, at)
+    return none
+  }
+
+  value = Fraction(weighted_sum(weights, @point), @denominator)
+  prove every x: Assignment {
+    if @has(x) { value.equals(x.sum(weights), x.denominator) }
+  } by {
+    sum_is_fixed(self, weights, x, value)
+  }
+
+  value
 }
 
 // Returns one unknown's value, or none if it differs between solutions.
 pub fn Solutions.value_at(self, unknown: Int) -> Fraction? {
   require 0 <= unknown < @point.size
+  claim if result is some(value) {
+    every x: Assignment {
+      if @has(x) { value.equals(x.numerators[unknown], x.denominator) }
+    }
+  }
 
-  if @determines(unknown) { Fraction(@point[unknown], @denominator) } else { none }
+  if not @determines(unknown) { return none }
+  value = Fraction(@point[unknown], @denominator)
+  prove every x: Assignment {
+    if @has(x) { value.equals(x.numerators[unknown], x.denominator) }
+  } by {
+    same_ratio(
+      value.numerator.value(),
+      value.denominator.value(),
+      @point[unknown].value(),
+      @denominator.value(),
+      x.numerators[unknown],
+      x.denominator,
+    )
+  }
+
+  value
 }
 
 // Returns true if an unknown has the same value in every solution.
 pub fn Solutions.determines(self, unknown: Int) -> Bool {
   require 0 <= unknown < @point.size
+  claim if result {
+    every x: Assignment {
+      if @has(x) { x.agrees_at(@example(), unknown) }
+    }
+  }
 
-  @directions.all(direction => direction[unknown].is_zero())
+  if @directions.any(direction => not direction[unknown].is_zero()) { return false }
+  prove every x: Assignment {
+    if @has(x) { x.agrees_at(@example(), unknown) }
+  } by {
+    unknown_is_fixed(self, unknown, x)
+  }
+
+  true
 }
 
 // Keeps the solutions whose weighted sum is `total`, unless that would leave none.
 pub fn Solutions.add(edit self, weights: [Int], total: Int) -> Effect {
   require weights.size == @point.size
+  claim @unknown_count() == (old self).unknown_count()
+  claim if result == :contradicted {
+    every x: Assignment {
+      if (old self).has(x) { not x.satisfies(weights, total) }
+    }
+  } else {
+    every x: Assignment {
+      @has(x) == ((old self).has(x) and x.satisfies(weights, total))
+    }
+  }
 
   excess = weighted_sum(weights, @point).sub(@denominator.mul_int(total))
-  at = @find_pivot(weights) else return if excess.is_zero() { :redundant } else { :contradicted }
+  at = @find_pivot(weights) else {
+    prove every x: Assignment {
+      if @has(x) { x.satisfies(weights, total) == (excess.value() == 0) }
+    } by {
+      point_decides(self, weights, total, x)
+    }
+
+    return if excess.is_zero() { :redundant } else { :contradicted }
+  }
+
+  spec before = self
 
   // One direction is used up, to cancel the point's excess and every other direction's effect.
   pivot = @directions.swap_remove(at)
   slope = weighted_sum(weights, pivot)
   @point = eliminate(@point, slope, pivot, excess, @denominator)
-  for edit direction in @directions {
+  spec rest = @directions
+  for done, edit direction in @directions {
+    invariant @directions.size == rest.size
+    invariant every i in done..rest.size { @directions[i] == rest[i] }
+    invariant every i in 0..done {
+      is_eliminated(@directions[i], rest[i], pivot, weights, before.denominator.value())
+    }
+
     direction = eliminate(direction, slope, pivot, weighted_sum(weights, direction), @denominator)
   }
 
   @denominator = slope
+  prove every x: Assignment { @has(x) == (before.has(x) and x.satisfies(weights, total)) } by {
+    step_keeps_solutions(before, self, at, weights, total, x)
+  }
+
   :narrowed
 }
 
 // Returns the position of a direction that changes the weighted sum, if any does.
 fn Solutions.find_pivot(self, weights: [Int]) -> Size? {
+  proved require weights.size == @point.size
+  claim if result is some(at) {
+    at < @directions.size and dot(weights, values(@directions[at])) != 0
+  } else {
+    ignores(weights, @directions)
+  }
+
   for at, direction in @directions {
     if not weighted_sum(weights, direction).is_zero() { return at }
   }
@@ -84,8 +185,24 @@ fn eliminate(
   excess: Integer,
   divisor: Integer,
 ) -> Vector {
+  proved require pivot.size == vector.size
+  claim is_mix(
+    values(result),
+    divisor.value(),
+    values(vector),
+    slope.value(),
+    values(pivot),
+    excess.value(),
+  )
+
   var eliminated = Vector()
   for at, entry in vector {
+    invariant eliminated.size == at
+    invariant every i in 0..at {
+      eliminated[i].value() * divisor.value()
+        == vector[i].value() * slope.value() - pivot[i].value() * excess.value()
+    }
+
     eliminated.push(divide_exactly(entry.mul(slope).sub(pivot[at].mul(excess)), divisor))
   }
 
@@ -93,8 +210,13 @@ fn eliminate(
 }
 
 fn weighted_sum(weights: [Int], vector: [Integer]) -> Integer {
+  proved require weights.size == vector.size
+  claim result.value() == dot(weights, values(vector))
+
   var sum = Integer.from_int(0)
   for at, weight in weights {
+    invariant sum.value() == dot_before(weights, values(vector), at)
+
     if weight == 0 or vector[at].is_zero() { continue }
     sum = if weight == 1 { sum.add(vector[at]) } else { sum.add(vector[at].mul_int(weight)) }
   }
@@ -103,5 +225,73 @@ fn weighted_sum(weights: [Int], vector: [Integer]) -> Integer {
 }
 
 fn unit_vector(size: Size, axis: Int) -> Vector {
+  claim is_axis(values(result), size, axis)
+
   List.filled_by(size, at => Integer.from_int(Int(at == axis)))
 }
+
+// The claims above are written in these terms.
+
+// A rational value for each unknown: its numerator, over a denominator that they all share.
+pub spec data Assignment { numerators: List<Int>, denominator: Int } where denominator != 0
+
+// The weighted sum of the unknowns, times the denominator.
+pub spec fn Assignment.sum(self, weights: [Int]) -> Int { dot(weights, @numerators) }
+
+pub spec fn Assignment.satisfies(self, weights: [Int], total: Int) -> Bool {
+  @sum(weights) == total * @denominator
+}
+
+pub spec fn Assignment.agrees_at(self, other: Assignment, unknown: Int) -> Bool {
+  item(@numerators, unknown) * other.denominator == item(other.numerators, unknown) * @denominator
+}
+
+pub spec fn Solutions.unknown_count(self) -> Int { @point.size }
+
+// One of the solutions.
+pub spec fn Solutions.example(self) -> Assignment {
+  Assignment { numerators: values(@point), denominator: @denominator.value() }
+}
+
+// Whether x is a solution. It is if it agrees with the point on each weighted sum that no direction
+// changes, which is another way to say that it's the point plus some multiples of the directions.
+pub spec fn Solutions.has(self, x: Assignment) -> Bool {
+  x.numerators.size == @point.size and every form: Form {
+    if form.weights.size == @point.size and ignores(form.weights, @directions) {
+      @agrees_on(x, form.weights)
+    }
+  }
+}
+
+// Whether two solutions differ in this weighted sum.
+pub spec fn Solutions.leaves_open(self, weights: [Int]) -> Bool {
+  any x: Assignment { @has(x) and not @agrees_on(x, weights) }
+}
+
+// Whether x gives this weighted sum the value that the example does.
+pub spec fn Solutions.agrees_on(self, x: Assignment, weights: [Int]) -> Bool {
+  x.sum(weights) * @denominator.value() == dot(weights, values(@point)) * x.denominator
+}
+
+// Weights of any size, where a quantifier over Ints would cover only 64 bits.
+spec data Form { weights: List<Int> }
+
+spec fn ignores(weights: [Int], directions: [Vector]) -> Bool {
+  every i in 0..directions.size { dot(weights, values(directions[i])) == 0 }
+}
+
+pub spec fn dot(a: [Int], b: [Int]) -> Int { dot_before(a, b, a.size) }
+
+pub spec fn dot_before(a: [Int], b: [Int], end: Int) -> Int {
+  if end <= 0 {
+    0
+  } else {
+    dot_before(a, b, end - 1) + item(a, end - 1) * item(b, end - 1)
+  }
+}
+
+pub spec fn item(numbers: [Int], at: Int) -> Int {
+  if 0 <= at < numbers.size { numbers[at] } else { 0 }
+}
+
+spec fn values(vector: [Integer]) -> [Int] { vector.map(entry => entry.value()) }

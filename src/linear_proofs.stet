@@ -1,0 +1,393 @@
+// Why elimination keeps exactly the solutions of its equations. None of this is compiled.
+part of linear
+
+// Whether `z * c == x * a - y * b`, for vectors z, x and y.
+spec fn is_mix(z: [Int], c: Int, x: [Int], a: Int, y: [Int], b: Int) -> Bool {
+  z.size == x.size and y.size == x.size and every i in 0..x.size { z[i] * c == x[i] * a - y[i] * b }
+}
+
+spec fn mix(x: [Int], a: Int, y: [Int], b: Int) -> [Int] {
+  claim if x.size == y.size { is_mix(result, 1, x, a, y, b) }
+
+  range_list(0, x.size).map(i => item(x, i) * a - item(y, i) * b)
+}
+
+spec fn is_axis(vector: [Int], size: Int, axis: Int) -> Bool {
+  vector.size == size and every i in 0..size {
+    vector[i] == if i == axis { 1 } else { 0 }
+  }
+}
+
+spec fn is_eliminated(
+  new: Vector,
+  was: Vector,
+  pivot: Vector,
+  weights: [Int],
+  divisor: Int,
+) -> Bool {
+  is_mix(
+    values(new),
+    divisor,
+    values(was),
+    dot(weights, values(pivot)),
+    values(pivot),
+    dot(weights, values(was)),
+  )
+}
+
+// Whether `after` comes from `before` by spending the direction at `at` on an equation.
+spec fn is_step(before: Solutions, after: Solutions, at: Int, weights: [Int], total: Int) -> Bool {
+  if not (0 <= at < before.directions.size) { return false }
+  pivot = before.directions[at]
+  rest = before.directions.swap_removed(at)
+  divisor = before.denominator.value()
+  slope = dot(weights, values(pivot))
+  excess = dot(weights, values(before.point)) - divisor * total
+
+  weights.size == before.point.size
+    and after.denominator.value() == slope
+    and is_mix(values(after.point), divisor, values(before.point), slope, values(pivot), excess)
+    and after.directions.size == rest.size
+    and every i in 0..rest.size {
+      is_eliminated(after.directions[i], rest[i], pivot, weights, divisor)
+    }
+}
+
+proof fn dot_is_linear(f: [Int], z: [Int], c: Int, x: [Int], a: Int, y: [Int], b: Int, end: Int) {
+  require is_mix(z, c, x, a, y, b)
+  claim dot_before(f, z, end) * c == dot_before(f, x, end) * a - dot_before(f, y, end) * b
+  decreases end
+
+  if end > 0 {
+    dot_is_linear(f, z, c, x, a, y, b, end - 1)
+    prove item(z, end - 1) * c == item(x, end - 1) * a - item(y, end - 1) * b
+  }
+}
+
+proof fn dot_commutes(a: [Int], b: [Int], end: Int) {
+  claim dot_before(a, b, end) == dot_before(b, a, end)
+}
+
+proof fn dot_of_mixed_weights(f: [Int], a: Int, g: [Int], b: Int, x: [Int]) {
+  require f.size == g.size
+  claim dot(mix(f, a, g, b), x) == dot(f, x) * a - dot(g, x) * b
+
+  dot_is_linear(x, mix(f, a, g, b), 1, f, a, g, b, f.size)
+  dot_commutes(x, mix(f, a, g, b), f.size)
+  dot_commutes(x, f, f.size)
+  dot_commutes(x, g, f.size)
+}
+
+proof fn dot_with_axis(f: [Int], unit: [Int], axis: Int, end: Int) {
+  require is_axis(unit, unit.size, axis), 0 <= axis < unit.size
+  claim dot_before(f, unit, end) == if axis < end { item(f, axis) } else { 0 }
+}
+
+proof fn dot_with_zeros(f: [Int], x: [Int], end: Int) {
+  require every i in 0..f.size { f[i] == 0 }
+  claim dot_before(f, x, end) == 0
+}
+
+// If a/b is c/d, and c/d is e/f, then a/b is e/f.
+pub proof fn same_ratio(a: Int, b: Int, c: Int, d: Int, e: Int, f: Int) {
+  claim if d != 0 and a * d == c * b and e * d == c * f { a * f == e * b }
+}
+
+proof fn axes_reach_everything(solutions: Solutions, x: Assignment) {
+  spec size = solutions.point.size
+
+  require solutions.directions.size == size
+  require every i in 0..size { is_axis(values(solutions.directions[i]), size, i) }
+
+  claim solutions.has(x) == (x.numerators.size == size)
+
+  prove every form: Form {
+    if form.weights.size == size and ignores(form.weights, solutions.directions) {
+      solutions.agrees_on(x, form.weights)
+    }
+  } by {
+    prove every i in 0..size { form.weights[i] == 0 } by {
+      dot_with_axis(form.weights, values(solutions.directions[i]), i, size)
+    }
+
+    dot_with_zeros(form.weights, x.numerators, size)
+    dot_with_zeros(form.weights, values(solutions.point), size)
+  }
+}
+
+proof fn solution_agrees(solutions: Solutions, weights: [Int], x: Assignment) {
+  require weights.size == solutions.point.size, ignores(weights, solutions.directions)
+  claim if solutions.has(x) { solutions.agrees_on(x, weights) }
+
+  form = Form { weights }
+  prove if solutions.has(x) { solutions.agrees_on(x, form.weights) }
+}
+
+pub proof fn example_is_a_solution(solutions: Solutions) {
+  claim solutions.has(solutions.example())
+}
+
+proof fn sum_is_fixed(solutions: Solutions, weights: [Int], x: Assignment, value: Fraction) {
+  spec sum = dot(weights, values(solutions.point))
+
+  require weights.size == solutions.point.size, ignores(weights, solutions.directions)
+  require value.equals(sum, solutions.denominator.value())
+
+  claim if solutions.has(x) { value.equals(x.sum(weights), x.denominator) }
+
+  solution_agrees(solutions, weights, x)
+  same_ratio(
+    value.numerator.value(),
+    value.denominator.value(),
+    sum,
+    solutions.denominator.value(),
+    x.sum(weights),
+    x.denominator,
+  )
+}
+
+proof fn point_decides(solutions: Solutions, weights: [Int], total: Int, x: Assignment) {
+  require weights.size == solutions.point.size, ignores(weights, solutions.directions)
+  claim if solutions.has(x) {
+    x.satisfies(weights, total) == solutions.example().satisfies(weights, total)
+  }
+
+  solution_agrees(solutions, weights, x)
+  sum = dot(weights, values(solutions.point))
+  same_ratio(total, 1, sum, solutions.denominator.value(), x.sum(weights), x.denominator)
+  same_ratio(total, 1, x.sum(weights), x.denominator, sum, solutions.denominator.value())
+}
+
+proof fn unknown_is_fixed(solutions: Solutions, unknown: Int, x: Assignment) {
+  require 0 <= unknown < solutions.point.size
+  require every direction in solutions.directions { direction[unknown].value() == 0 }
+  claim if solutions.has(x) { x.agrees_at(solutions.example(), unknown) }
+
+  size = solutions.point.size
+  unit = range_list(0, size).map(i => if i == unknown { 1 } else { 0 })
+  prove every i in 0..solutions.directions.size {
+    dot(unit, values(solutions.directions[i])) == 0
+  } by {
+    axis_picks(unit, unknown, values(solutions.directions[i]))
+  }
+
+  solution_agrees(solutions, unit, x)
+  axis_picks(unit, unknown, x.numerators)
+  axis_picks(unit, unknown, values(solutions.point))
+}
+
+proof fn axis_picks(unit: [Int], axis: Int, x: [Int]) {
+  require is_axis(unit, unit.size, axis), 0 <= axis < unit.size
+  claim dot(unit, x) == item(x, axis)
+
+  dot_commutes(unit, x, unit.size)
+  dot_with_axis(x, unit, axis, unit.size)
+}
+
+// A step from the point along the direction is another solution, with another sum.
+proof fn direction_changes_sum(solutions: Solutions, weights: [Int], at: Int) {
+  require weights.size == solutions.point.size, 0 <= at < solutions.directions.size
+  require dot(weights, values(solutions.directions[at])) != 0
+  claim solutions.leaves_open(weights)
+
+  point = values(solutions.point)
+  direction = values(solutions.directions[at])
+  moved = Assignment {
+    numerators: mix(point, 1, direction, 1),
+    denominator: solutions.denominator.value(),
+  }
+
+  prove every form: Form {
+    if form.weights.size == point.size and ignores(form.weights, solutions.directions) {
+      solutions.agrees_on(moved, form.weights)
+    }
+  } by {
+    dot_is_linear(form.weights, moved.numerators, 1, point, 1, direction, 1, point.size)
+  }
+
+  dot_is_linear(weights, moved.numerators, 1, point, 1, direction, 1, point.size)
+  prove solutions.has(moved) and not solutions.agrees_on(moved, weights)
+}
+
+proof fn step_keeps_solutions(
+  before: Solutions,
+  after: Solutions,
+  at: Int,
+  weights: [Int],
+  total: Int,
+  x: Assignment,
+) {
+  require is_step(before, after, at, weights, total)
+  claim after.has(x) == (before.has(x) and x.satisfies(weights, total))
+
+  size = before.point.size
+  if after.has(x) {
+    step_meets_equation(before, after, at, weights, total, x)
+    prove every form: Form {
+      if form.weights.size == size and ignores(form.weights, before.directions) {
+        before.agrees_on(x, form.weights)
+      }
+    } by {
+      step_adds_nothing(before, after, at, weights, total, x, form.weights)
+    }
+
+    prove before.has(x)
+  }
+
+  if before.has(x) and x.satisfies(weights, total) {
+    prove every form: Form {
+      if form.weights.size == size and ignores(form.weights, after.directions) {
+        after.agrees_on(x, form.weights)
+      }
+    } by {
+      step_loses_nothing(before, after, at, weights, total, x, form.weights)
+    }
+
+    prove after.has(x)
+  }
+}
+
+// What a step does to any weighted sum f of the point.
+proof fn step_moves_point(
+  before: Solutions,
+  after: Solutions,
+  at: Int,
+  weights: [Int],
+  total: Int,
+  f: [Int],
+) {
+  spec divisor = before.denominator.value()
+  spec excess = dot(weights, values(before.point)) - divisor * total
+
+  require is_step(before, after, at, weights, total)
+
+  claim dot(f, values(after.point)) * divisor
+    == dot(f, values(before.point)) * after.denominator.value()
+      - dot(f, values(before.directions[at])) * excess
+
+  dot_is_linear(
+    f,
+    values(after.point),
+    divisor,
+    values(before.point),
+    after.denominator.value(),
+    values(before.directions[at]),
+    excess,
+    f.size,
+  )
+}
+
+// What a step does to any weighted sum f of a direction that's left.
+proof fn step_moves_direction(
+  before: Solutions,
+  after: Solutions,
+  at: Int,
+  weights: [Int],
+  total: Int,
+  f: [Int],
+  i: Int,
+) {
+  require is_step(before, after, at, weights, total), 0 <= i < after.directions.size
+
+  spec was = values(before.directions.swap_removed(at)[i])
+  spec pivot = values(before.directions[at])
+  claim dot(f, values(after.directions[i])) * before.denominator.value()
+    == dot(f, was) * after.denominator.value() - dot(f, pivot) * dot(weights, was)
+
+  dot_is_linear(
+    f,
+    values(after.directions[i]),
+    before.denominator.value(),
+    was,
+    after.denominator.value(),
+    pivot,
+    dot(weights, was),
+    f.size,
+  )
+}
+
+proof fn step_meets_equation(
+  before: Solutions,
+  after: Solutions,
+  at: Int,
+  weights: [Int],
+  total: Int,
+  x: Assignment,
+) {
+  require is_step(before, after, at, weights, total), after.has(x)
+  claim x.satisfies(weights, total)
+
+  prove every i in 0..after.directions.size { dot(weights, values(after.directions[i])) == 0 } by {
+    step_moves_direction(before, after, at, weights, total, weights, i)
+  }
+
+  step_moves_point(before, after, at, weights, total, weights)
+  prove dot(weights, values(after.point)) == total * after.denominator.value()
+  point_decides(after, weights, total, x)
+}
+
+proof fn step_adds_nothing(
+  before: Solutions,
+  after: Solutions,
+  at: Int,
+  weights: [Int],
+  total: Int,
+  x: Assignment,
+  f: [Int],
+) {
+  require is_step(before, after, at, weights, total), after.has(x)
+  require f.size == before.point.size, ignores(f, before.directions)
+  claim before.agrees_on(x, f)
+
+  prove dot(f, values(before.directions[at])) == 0
+  prove every i in 0..after.directions.size { dot(f, values(after.directions[i])) == 0 } by {
+    prove dot(f, values(before.directions.swap_removed(at)[i])) == 0
+    step_moves_direction(before, after, at, weights, total, f, i)
+  }
+
+  solution_agrees(after, f, x)
+  step_moves_point(before, after, at, weights, total, f)
+  same_ratio(
+    x.sum(f),
+    x.denominator,
+    dot(f, values(after.point)),
+    after.denominator.value(),
+    dot(f, values(before.point)),
+    before.denominator.value(),
+  )
+}
+
+// If no new direction changes f, then f mixed with the equation makes a sum g that no old direction
+// changed. So x already agreed with the point on g, and the equation gives the rest.
+proof fn step_loses_nothing(
+  before: Solutions,
+  after: Solutions,
+  at: Int,
+  weights: [Int],
+  total: Int,
+  x: Assignment,
+  f: [Int],
+) {
+  require is_step(before, after, at, weights, total), before.has(x), x.satisfies(weights, total)
+  require f.size == before.point.size, ignores(f, after.directions)
+  claim after.agrees_on(x, f)
+
+  slope = after.denominator.value()
+  share = dot(f, values(before.directions[at]))
+  g = mix(f, slope, weights, share)
+  prove every i in 0..before.directions.size { dot(g, values(before.directions[i])) == 0 } by {
+    dot_of_mixed_weights(f, slope, weights, share, values(before.directions[i]))
+    if i != at {
+      now_at = if i == after.directions.size { at } else { i }
+      prove before.directions.swap_removed(at)[now_at] == before.directions[i]
+      step_moves_direction(before, after, at, weights, total, f, now_at)
+    }
+  }
+
+  solution_agrees(before, g, x)
+  dot_of_mixed_weights(f, slope, weights, share, x.numerators)
+  dot_of_mixed_weights(f, slope, weights, share, values(before.point))
+  step_moves_point(before, after, at, weights, total, f)
+  prove x.sum(f) * slope * before.denominator.value()
+    == dot(f, values(after.point)) * x.denominator * before.denominator.value()
+}

@@ -5,11 +5,13 @@
 
 pub module
 
-import ./src/builds { solve, weights_of }
+import ./src/builds { fits, nothing_fits, same_size, size_under, solve, weights_of }
 import ./src/conflicts
 import ./src/flags
 import ./src/fraction
-import ./src/linear { Solutions }
+import ./src/linear { Solutions, item }
+
+pub type Costs = builds.Costs
 
 pub type Build = builds.Build
 pub type ByteCount = builds.ByteCount
@@ -42,29 +44,93 @@ pub Answer is Shown {
 
 // All that a list of measurements pins down. To add a measurement, fit the longer list.
 pub type Model { pub readonly component_count: ComponentCount, solutions: Solutions }
+  claim @solutions.unknown_count() == @component_count + 1
 
 // Fits costs to the measured builds, which may be in any order and may repeat.
 pub fn fit(component_count: ComponentCount, measured: [Build]) -> Model
     fails UnknownFlag | Conflict {
+  spec is_in_range = every build in measured { build.flags.is_within(component_count) }
+
+  claim (fails UnknownFlag(_)) == not is_in_range
+  claim (fails Conflict(_)) == (is_in_range and nothing_fits(component_count, measured))
+  claim if succeeds {
+    result.component_count == component_count and every costs: Costs {
+      result.allows(costs) == fits(costs, component_count, measured)
+    }
+  }
+
   for build in measured { build.flags.check_within(component_count) }
 
   match solve(component_count, measured) {
-    :solved(solutions) => Model { component_count, solutions }
+    :solved(solutions) => {
+      proof linear.example_is_a_solution(solutions)
+      Model { component_count, solutions }
+    }
     :contradiction(_) => fail conflicts.explain(component_count, measured)
   }
 }
 
 // Says how big a build with just these flags is, or what to measure to find out.
 pub fn Model.size_of(self, enabled: Flags) -> Answer fails UnknownFlag {
+  claim succeeds == enabled.is_within(@component_count)
+  claim if succeeds {
+    match result {
+      :size(bytes) => every costs: Costs {
+        if @allows(costs) { size_under(costs, enabled) == bytes * costs.denominator }
+      }
+      :impossible(bytes) => (every whole: ByteCount { not bytes.equals(whole, 1) })
+        and every costs: Costs {
+          if @allows(costs) { bytes.equals(size_under(costs, enabled), costs.denominator) }
+        }
+      :measure(missing) => @leaves_open(enabled)
+        and @leaves_open(missing)
+        and missing.is_within(@component_count)
+        and @settles(missing, enabled)
+    }
+  }
+
   enabled.check_within(@component_count)
   weights = weights_of(enabled, @component_count)
-  bytes = @solutions.value_of(weights) else return :measure(@without_known_costs(enabled))
-  if bytes.to_int() is some(whole) and whole >= 0 { :size(whole) } else { :impossible(bytes) }
+  proof builds.weights_give_size(weights, enabled, @component_count)
+  bytes = @solutions.value_of(weights) else {
+    proof linear.example_is_a_solution(@solutions)
+    prove @leaves_open(enabled)
+    return :measure(@without_known_costs(enabled))
+  }
+
+  if bytes.to_int() is some(whole) and whole >= 0 {
+    // Without this step the proof takes a long search.
+    prove every costs: Costs {
+      if @allows(costs) { size_under(costs, enabled) == whole * costs.denominator }
+    } by {
+      linear.same_ratio(
+        whole,
+        1,
+        bytes.numerator.value(),
+        bytes.denominator.value(),
+        size_under(costs, enabled),
+        costs.denominator,
+      )
+    }
+
+    return :size(whole)
+  }
+
+  :impossible(bytes)
 }
 
 // Returns the bytes that a flag adds to any build, or none if the measurements leave that open.
 // For the base cost, ask for the size of `Flags {}`.
 pub fn Model.cost_of(self, flag: Int) -> Fraction? fails UnknownFlag {
+  claim succeeds == (0 <= flag < @component_count)
+  claim if succeeds and result is some(cost) {
+    every costs: Costs {
+      if @allows(costs) {
+        cost.equals(item(costs.numerators, flag + 1), costs.denominator)
+      }
+    }
+  }
+
   if not (0 <= flag < @component_count) {
     fail UnknownFlag { flag, component_count: @component_count }
   }
@@ -74,10 +140,83 @@ pub fn Model.cost_of(self, flag: Int) -> Fraction? fails UnknownFlag {
 
 // The two sets' sizes differ by a known amount, so measuring either one gives the other's.
 fn Model.without_known_costs(self, enabled: Flags) -> Flags {
+  claim every flag in 0..128 {
+    if result.has(flag) { enabled.has(flag) }
+  }
+
+  claim @settles(result, enabled)
+
   var missing = enabled
   for flag in 0..@component_count {
+    invariant every other in 0..128 {
+      if missing.has(other) { enabled.has(other) }
+    }
+
+    invariant every other in 0..128 {
+      if missing.has(other) != enabled.has(other) { @fixes_cost(other) }
+    }
+
     if @solutions.determines(flag + 1) { missing = missing.without(flag) }
   }
 
+  prove every a: Costs {
+    every b: Costs {
+      if @allows(a) and @allows(b) and same_size(a, b, missing) { same_size(a, b, enabled) }
+    }
+  } by {
+    prove every flag in 0..128 {
+      if missing.has(flag) != enabled.has(flag) { a.agrees_at(b, flag + 1) }
+    } by {
+      example = @solutions.example()
+      prove a.agrees_at(example, flag + 1) and b.agrees_at(example, flag + 1)
+      linear.same_ratio(
+        item(a.numerators, flag + 1),
+        a.denominator,
+        item(example.numerators, flag + 1),
+        example.denominator,
+        item(b.numerators, flag + 1),
+        b.denominator,
+      )
+    }
+
+    builds.known_costs_cancel(a, b, missing, enabled, @component_count)
+  }
+
   missing
+}
+
+// The claims above are written in these terms, and in those at the end of src/builds.stet.
+
+// Whether these costs fit the measurements that the model was made from.
+pub spec fn Model.allows(self, costs: Costs) -> Bool { @solutions.has(costs) }
+
+// One cost assignment that fits. There always is one.
+pub spec fn Model.some_costs(self) -> Costs {
+  claim @allows(result)
+
+  proof linear.example_is_a_solution(@solutions)
+
+  @solutions.example()
+}
+
+// Whether two cost assignments that fit give this flag set different sizes.
+pub spec fn Model.leaves_open(self, enabled: Flags) -> Bool {
+  any a: Costs {
+    any b: Costs { @allows(a) and @allows(b) and not same_size(a, b, enabled) }
+  }
+}
+
+// Whether knowing the size of `missing` would leave only one size for `enabled`.
+pub spec fn Model.settles(self, missing: Flags, enabled: Flags) -> Bool {
+  every a: Costs {
+    every b: Costs {
+      if @allows(a) and @allows(b) and same_size(a, b, missing) { same_size(a, b, enabled) }
+    }
+  }
+}
+
+spec fn Model.fixes_cost(self, flag: Int) -> Bool {
+  every costs: Costs {
+    if @allows(costs) { costs.agrees_at(@solutions.example(), flag + 1) }
+  }
 }

@@ -1,6 +1,6 @@
 // Measured builds, read as equations. The unknowns are the base cost and then each flag's cost.
 import ./flags { ComponentCount, Flags }
-import ./linear { Solutions }
+import ./linear { Assignment, Solutions, dot, dot_before, item }
 
 pub type ByteCount = Int where it >= 0
 
@@ -17,14 +17,32 @@ pub type Outcome = solved(Solutions) | contradiction(List<Build>)
 
 // Returns how many times each cost counts toward the size of a build with these flags.
 pub fn weights_of(flags: Flags, component_count: ComponentCount) -> List<Int> {
+  claim are_weights_of(result, flags, component_count)
+
   List.filled_by(component_count + 1, at => Int(at == 0 or flags.has(at - 1)))
 }
 
 // Finds all of the costs that fit the builds, or stops at the first build that leaves none.
 pub fn solve(component_count: ComponentCount, builds: [Build]) -> Outcome {
+  claim match result {
+    :solved(solutions) => solutions.unknown_count() == component_count + 1
+      and every costs: Costs { solutions.has(costs) == fits(costs, component_count, builds) }
+    :contradiction(suspects) => nothing_fits(component_count, builds)
+      and every build in suspects { builds.has(build) }
+  }
+
   var solutions = Solutions(component_count + 1), independent = List<Build>()
-  for build in builds {
-    match solutions.add(weights_of(build.flags, component_count), build.bytes) {
+  for at, build in builds {
+    invariant solutions.unknown_count() == component_count + 1
+    invariant every costs: Costs {
+      solutions.has(costs) == fits(costs, component_count, builds[..at])
+    }
+
+    invariant every kept in independent { builds.has(kept) }
+
+    weights = weights_of(build.flags, component_count)
+    proof weights_give_size(weights, build.flags, component_count)
+    match solutions.add(weights, build.bytes) {
       :narrowed => independent.push(build)
       :redundant => {}
       :contradicted => return :contradiction(independent + [build])
@@ -32,4 +50,82 @@ pub fn solve(component_count: ComponentCount, builds: [Build]) -> Outcome {
   }
 
   :solved(solutions)
+}
+
+// The spec's terms, which the claims are written in.
+
+// A cost assignment. Its numerators are the base cost and then each flag's cost. So that they can
+// be any fractions, they count in units of `1 / denominator` bytes, as `size_under` does.
+pub type Costs = Assignment
+
+// The base cost, plus one cost for each enabled flag.
+pub spec fn size_under(costs: Costs, flags: Flags) -> Int {
+  item(costs.numerators, 0) + cost_below(costs, flags, costs.numerators.size - 1)
+}
+
+// The total cost of the enabled flags that are below `end`.
+pub spec fn cost_below(costs: Costs, flags: Flags, end: Int) -> Int {
+  if end <= 0 { return 0 }
+  flag = end - 1
+  cost = if flag < 128 and flags.has(flag) { item(costs.numerators, flag + 1) } else { 0 }
+  cost_below(costs, flags, flag) + cost
+}
+
+// Whether these costs give every build its measured size.
+pub spec fn fits(costs: Costs, component_count: Int, builds: [Build]) -> Bool {
+  costs.numerators.size == component_count + 1 and every build in builds {
+    size_under(costs, build.flags) == build.bytes * costs.denominator
+  }
+}
+
+pub spec fn nothing_fits(component_count: Int, builds: [Build]) -> Bool {
+  every costs: Costs { not fits(costs, component_count, builds) }
+}
+
+pub spec fn same_size(a: Costs, b: Costs, flags: Flags) -> Bool {
+  size_under(a, flags) * b.denominator == size_under(b, flags) * a.denominator
+}
+
+pub spec fn are_weights_of(weights: [Int], flags: Flags, component_count: ComponentCount) -> Bool {
+  weights.size == component_count + 1 and weights[0] == 1 and every at in 1..weights.size {
+    weights[at] == if flags.has(at - 1) { 1 } else { 0 }
+  }
+}
+
+pub proof fn weights_give_size(weights: [Int], flags: Flags, component_count: ComponentCount) {
+  require are_weights_of(weights, flags, component_count)
+  claim every costs: Costs {
+    if costs.numerators.size == weights.size { costs.sum(weights) == size_under(costs, flags) }
+  } by {
+    weights_give_costs(weights, flags, component_count, costs, component_count)
+  }
+}
+
+proof fn weights_give_costs(
+  weights: [Int],
+  flags: Flags,
+  component_count: ComponentCount,
+  costs: Costs,
+  end: Int,
+) {
+  require are_weights_of(weights, flags, component_count), 0 <= end <= component_count
+  claim dot_before(weights, costs.numerators, end + 1)
+    == item(costs.numerators, 0) + cost_below(costs, flags, end)
+
+  if end > 0 {
+    weights_give_costs(weights, flags, component_count, costs, end - 1)
+  }
+}
+
+// Two flag sets that differ only in flags on whose costs a and b agree have sizes on which they
+// agree alike.
+pub proof fn known_costs_cancel(a: Costs, b: Costs, one: Flags, other: Flags, end: Int) {
+  require every flag in 0..128 {
+    if flag < end and one.has(flag) != other.has(flag) { a.agrees_at(b, flag + 1) }
+  }
+
+  claim (cost_below(a, one, end) - cost_below(a, other, end)) * b.denominator
+    == (cost_below(b, one, end) - cost_below(b, other, end)) * a.denominator
+
+  if end > 0 { known_costs_cancel(a, b, one, other, end - 1) }
 }

@@ -1,0 +1,114 @@
+// Rules about several calls, stated from the caller's side. This file is only here for its proofs.
+import ./flagsize { Build, ComponentCount, Costs, Flags, Model, fit }
+import ./src/builds { fits, same_size, size_under }
+import ./src/linear { same_ratio }
+
+pub proof fn a_reported_size_is_the_only_one(
+  count: ComponentCount,
+  measured: [Build],
+  asked: Flags,
+  costs: Costs,
+) {
+  require fits(costs, count, measured)
+  claim if fit(count, measured) returns model and model.size_of(asked) returns :size(bytes) {
+    size_under(costs, asked) == bytes * costs.denominator
+  }
+}
+
+pub fn a_measured_set_gets_its_measured_size(
+  count: ComponentCount,
+  measured: [Build],
+  build: Build,
+) -> Bool {
+  require measured.has(build)
+  claim succeeds and result
+
+  model = fit(count, measured) catch _ { return true }
+  answer = model.size_of(build.flags)
+  proof {
+    costs = model.some_costs()
+    prove size_under(costs, build.flags) == build.bytes * costs.denominator
+    one_size_closes(model, build.flags, build.bytes, 1)
+    prove answer is not :measure(_)
+    if answer is :impossible(bytes) {
+      prove bytes.equals(size_under(costs, build.flags), costs.denominator)
+      prove bytes.equals(build.bytes, 1)
+    }
+
+    if answer is :size(bytes) {
+      prove size_under(costs, build.flags) == bytes * costs.denominator
+    }
+  }
+
+  answer == :size(build.bytes)
+}
+
+pub fn what_is_named_is_not_already_known(
+  count: ComponentCount,
+  measured: [Build],
+  asked: Flags,
+) -> Bool {
+  claim succeeds and result
+
+  model = fit(count, measured) catch _ { return true }
+  :measure(missing) = (model.size_of(asked) catch _ { return true }) else return true
+  answer = model.size_of(missing)
+  proof {
+    if answer is :size(bytes) { one_size_closes(model, missing, bytes, 1) }
+    if answer is :impossible(bytes) {
+      one_size_closes(model, missing, bytes.numerator.value(), bytes.denominator.value())
+    }
+  }
+
+  answer is :measure(_)
+}
+
+// `longer` has all of the measurements, and one of the named set, of whatever size.
+pub fn measuring_what_is_named_ends_the_refusal(
+  count: ComponentCount,
+  measured: [Build],
+  asked: Flags,
+  extra: Build,
+  longer: [Build],
+) -> Bool {
+  require longer.has(extra), every build in measured { longer.has(build) }
+  claim succeeds and result
+
+  model = fit(count, measured) catch _ { return true }
+  if (model.size_of(asked) catch _ { return true }) != :measure(extra.flags) { return true }
+  refitted = fit(count, longer) catch _ { return true }
+  prove every costs: Costs {
+    if refitted.allows(costs) {
+      model.allows(costs) and size_under(costs, extra.flags) == extra.bytes * costs.denominator
+    }
+  }
+
+  prove not refitted.leaves_open(asked)
+  refitted.size_of(asked) is not :measure(_)
+}
+
+proof fn one_size_closes(model: Model, flags: Flags, numerator: Int, denominator: Int) {
+  require denominator != 0
+  require every costs: Costs {
+    if model.allows(costs) {
+      numerator * costs.denominator == size_under(costs, flags) * denominator
+    }
+  }
+
+  claim not model.leaves_open(flags)
+
+  prove every a: Costs {
+    every b: Costs {
+      if model.allows(a) and model.allows(b) { same_size(a, b, flags) }
+    }
+  } by {
+    same_ratio(
+      size_under(a, flags),
+      a.denominator,
+      numerator,
+      denominator,
+      size_under(b, flags),
+      b.denominator,
+    )
+  }
+}

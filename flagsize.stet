@@ -53,6 +53,10 @@ pub fn fit(component_count: ComponentCount, measured: [Build]) -> Model
 
   claim (fails UnknownFlag(_)) == not is_in_range
   claim (fails Conflict(_)) == (is_in_range and nothing_fits(component_count, measured))
+  claim if fails Conflict(conflict) {
+    conflict.is_real(component_count, measured) and conflict.has_every_remeasured_set(measured)
+  }
+
   claim if succeeds {
     result.component_count == component_count and every costs: Costs {
       result.allows(costs) == fits(costs, component_count, measured)

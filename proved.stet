@@ -1,5 +1,5 @@
 // Rules about several calls, stated from the caller's side. This file is only here for its proofs.
-import ./flagsize { Build, ComponentCount, Costs, Flags, Model, fit }
+import ./flagsize { Build, ComponentCount, Conflict, Costs, Flags, Model, fit }
 import ./src/builds { fits, same_size, size_under }
 import ./src/linear { same_ratio }
 
@@ -85,6 +85,26 @@ pub fn measuring_what_is_named_ends_the_refusal(
 
   prove not refitted.leaves_open(asked)
   refitted.size_of(asked) is not :measure(_)
+}
+
+pub fn two_sizes_for_one_set_are_a_conflict(
+  count: ComponentCount,
+  measured: [Build],
+  a: Build,
+  b: Build,
+) {
+  require measured.has(a), measured.has(b), a.flags == b.flags, a.bytes != b.bytes
+  claim fails
+  claim if every build in measured { build.flags.is_within(count) } {
+    fails Conflict(conflict) and any group in conflict.groups {
+      group.size == 2
+        and group[0].flags == a.flags
+        and group[1].flags == a.flags
+        and group[0].bytes != group[1].bytes
+    }
+  }
+
+  _ = fit(count, measured)
 }
 
 proof fn one_size_closes(model: Model, flags: Flags, numerator: Int, denominator: Int) {

@@ -1,5 +1,5 @@
 // Explains why no costs fit some measurements, with as few builds as it can readily find.
-import ./builds { Build, ByteCount, solve, weights_of }
+import ./builds { Build, nothing_fits, solve, weights_of }
 import ./flags { ComponentCount, Flags }
 import ./linear { Solutions }
 
@@ -20,19 +20,42 @@ fn describe(group: [Build]) -> Text { group.map(build => "{build}").join(", ") }
 
 // Returns the conflict among builds that are known to have one.
 pub fn explain(component_count: ComponentCount, measured: [Build]) -> Conflict {
+  claim result.is_real(component_count, measured) and result.has_every_remeasured_set(measured)
+
   pairs = remeasured_pairs(measured)
   if not pairs.is_empty() { return Conflict { groups: pairs } }
 
   // Builds with few flags go first, since they tend to explain each other in small groups.
   simplest_first = measured.sorted_by(build => (build.flags.count(), build.flags.mask))
   group = flag_with_two_costs(simplest_first) else first_dependency(component_count, simplest_first)
+
+  // Those searches aren't proved to find a conflict, so the solver confirms it.
+  if solve(component_count, group) is :solved(_) { panic("the builds that were picked conflict") }
   Conflict { groups: [group] }
 }
 
 // For each flag set that has several sizes, returns its first build and the first that differs.
 fn remeasured_pairs(measured: [Build]) -> List<List<Build>> {
+  claim every pair in result { is_remeasured_pair(pair, measured) }
+  claim every a in measured {
+    every b in measured {
+      if is_remeasured(a, b) {
+        any pair in result { pair.size == 2 and pair[0].flags == a.flags }
+      }
+    }
+  }
+
   var firsts = Map<Flags, Build>(), pairs = Map<Flags, List<Build>>()
-  for build in measured {
+  for at, build in measured {
+    invariant every flags, first in firsts { first.flags == flags and measured.has(first) }
+    invariant every flags, pair in pairs {
+      is_remeasured_pair(pair, measured) and pair[0].flags == flags
+    }
+
+    invariant every seen in measured[..at] {
+      pairs.has(seen.flags) or firsts.get(seen.flags) == seen
+    }
+
     first = firsts.get_or_insert(build.flags, build)
     if first.bytes != build.bytes and not pairs.has(build.flags) {
       pairs[build.flags] = [first, build]
@@ -45,13 +68,19 @@ fn remeasured_pairs(measured: [Build]) -> List<List<Build>> {
 // Looks for two pairs of builds that each differ by just the same flag, and disagree on its cost.
 // That's how two interacting components usually show, and no three flag sets can conflict.
 fn flag_with_two_costs(measured: [Build]) -> List<Build>? {
-  sizes = Map<Flags, ByteCount>.of(measured, build => (build.flags, build.bytes))
+  claim if result is some(group) {
+    every build in group { measured.has(build) }
+  }
+
+  by_flags = Map<Flags, Build>.of(measured, build => (build.flags, build))
   var first_pairs = Map<Int, (Build, Build)>()
   for on in measured {
+    invariant every _, pair in first_pairs { measured.has(pair.0) and measured.has(pair.1) }
+
     for flag in on.flags.list() {
-      others = on.flags.without(flag)
-      bytes = sizes.get(others) else continue
-      off = Build { flags: others, bytes }
+      invariant every _, pair in first_pairs { measured.has(pair.0) and measured.has(pair.1) }
+
+      off = by_flags.get(on.flags.without(flag)) else continue
       (first_off, first_on) = first_pairs.get_or_insert(flag, (off, on))
       if on.bytes - off.bytes != first_on.bytes - first_off.bytes {
         return [first_off, first_on, off, on]
@@ -67,6 +96,8 @@ fn flag_with_two_costs(measured: [Build]) -> List<Build>? {
 // Its flags are a sum of multiples of the independent builds' flags, in exactly one way. So the
 // builds whose multiple isn't 0 are all needed for the conflict, and no others are.
 fn first_dependency(component_count: ComponentCount, measured: [Build]) -> List<Build> {
+  claim every build in result { measured.has(build) }
+
   :contradiction(suspects) = solve(component_count, measured) else panic("the builds conflict")
   rows = suspects.map(build => weights_of(build.flags, component_count))
   last = suspects.size - 1
@@ -77,9 +108,40 @@ fn first_dependency(component_count: ComponentCount, measured: [Build]) -> List<
 
   var group = List<Build>()
   for at in 0..last {
+    invariant every build in group { measured.has(build) }
+
     multiple = multiples.value_at(at) else panic("independent builds combine in only one way")
     if not multiple.numerator.is_zero() { group.push(suspects[at]) }
   }
 
   group + [suspects[last]]
+}
+
+// Whether there's a group, and each is made of measured builds that no costs fit.
+pub spec fn Conflict.is_real(self, component_count: Int, measured: [Build]) -> Bool {
+  @groups.size > 0 and every group in @groups {
+    nothing_fits(component_count, group) and every build in group { measured.has(build) }
+  }
+}
+
+// Whether each flag set that was measured with two sizes has a group that's just such a pair.
+pub spec fn Conflict.has_every_remeasured_set(self, measured: [Build]) -> Bool {
+  every a in measured {
+    every b in measured {
+      if is_remeasured(a, b) {
+        any group in @groups {
+          is_remeasured_pair(group, measured) and group[0].flags == a.flags
+        }
+      }
+    }
+  }
+}
+
+spec fn is_remeasured(a: Build, b: Build) -> Bool { a.flags == b.flags and a.bytes != b.bytes }
+
+spec fn is_remeasured_pair(pair: [Build], measured: [Build]) -> Bool {
+  pair.size == 2
+    and is_remeasured(pair[0], pair[1])
+    and measured.has(pair[0])
+    and measured.has(pair[1])
 }

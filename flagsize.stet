@@ -11,8 +11,6 @@ import ./src/flags
 import ./src/fraction
 import ./src/linear { Solutions, item }
 
-pub type Costs = builds.Costs
-
 pub type Build = builds.Build
 pub type ByteCount = builds.ByteCount
 pub type ComponentCount = flags.ComponentCount
@@ -98,7 +96,6 @@ pub fn Model.size_of(self, enabled: Flags) -> Answer fails UnknownFlag {
   proof builds.weights_give_size(weights, enabled, @component_count)
   bytes = @solutions.value_of(weights) else {
     proof linear.example_is_a_solution(@solutions)
-    prove @leaves_open(enabled)
     return :measure(@without_known_costs(enabled))
   }
 
@@ -153,10 +150,6 @@ fn Model.without_known_costs(self, enabled: Flags) -> Flags {
   var missing = enabled
   for flag in 0..@component_count {
     invariant every other in 0..128 {
-      if missing.has(other) { enabled.has(other) }
-    }
-
-    invariant every other in 0..128 {
       if missing.has(other) != enabled.has(other) { @fixes_cost(other) }
     }
 
@@ -168,21 +161,6 @@ fn Model.without_known_costs(self, enabled: Flags) -> Flags {
       if @allows(a) and @allows(b) and same_size(a, b, missing) { same_size(a, b, enabled) }
     }
   } by {
-    prove every flag in 0..128 {
-      if missing.has(flag) != enabled.has(flag) { a.agrees_at(b, flag + 1) }
-    } by {
-      example = @solutions.example()
-      prove a.agrees_at(example, flag + 1) and b.agrees_at(example, flag + 1)
-      linear.same_ratio(
-        item(a.numerators, flag + 1),
-        a.denominator,
-        item(example.numerators, flag + 1),
-        example.denominator,
-        item(b.numerators, flag + 1),
-        b.denominator,
-      )
-    }
-
     builds.known_costs_cancel(a, b, missing, enabled, @component_count)
   }
 
@@ -191,17 +169,11 @@ fn Model.without_known_costs(self, enabled: Flags) -> Flags {
 
 // The claims above are written in these terms, and in those at the end of src/builds.stet.
 
+// A base cost and a cost for each flag, which only claims can name.
+pub type Costs = builds.Costs
+
 // Whether these costs fit the measurements that the model was made from.
 pub spec fn Model.allows(self, costs: Costs) -> Bool { @solutions.has(costs) }
-
-// One cost assignment that fits. There always is one.
-pub spec fn Model.some_costs(self) -> Costs {
-  claim @allows(result)
-
-  proof linear.example_is_a_solution(@solutions)
-
-  @solutions.example()
-}
 
 // Whether two cost assignments that fit give this flag set different sizes.
 pub spec fn Model.leaves_open(self, enabled: Flags) -> Bool {

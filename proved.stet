@@ -1,7 +1,6 @@
 // Rules about several calls, stated from the caller's side. This file is only here for its proofs.
 import ./flagsize { Build, ComponentCount, Conflict, Costs, Flags, Model, fit }
-import ./src/builds { fits, same_size, size_under }
-import ./src/linear { same_ratio }
+import ./src/builds { fits, size_under }
 
 pub proof fn a_reported_size_is_the_only_one(
   count: ComponentCount,
@@ -26,18 +25,8 @@ pub fn a_measured_set_gets_its_measured_size(
   model = fit(count, measured) catch _ { return true }
   answer = model.size_of(build.flags)
   proof {
-    costs = model.some_costs()
-    prove size_under(costs, build.flags) == build.bytes * costs.denominator
     one_size_closes(model, build.flags, build.bytes, 1)
-    prove answer is not :measure(_)
-    if answer is :impossible(bytes) {
-      prove bytes.equals(size_under(costs, build.flags), costs.denominator)
-      prove bytes.equals(build.bytes, 1)
-    }
-
-    if answer is :size(bytes) {
-      prove size_under(costs, build.flags) == bytes * costs.denominator
-    }
+    if answer is :impossible(bytes) { prove bytes.equals(build.bytes, 1) }
   }
 
   answer == :size(build.bytes)
@@ -116,19 +105,4 @@ proof fn one_size_closes(model: Model, flags: Flags, numerator: Int, denominator
   }
 
   claim not model.leaves_open(flags)
-
-  prove every a: Costs {
-    every b: Costs {
-      if model.allows(a) and model.allows(b) { same_size(a, b, flags) }
-    }
-  } by {
-    same_ratio(
-      size_under(a, flags),
-      a.denominator,
-      numerator,
-      denominator,
-      size_under(b, flags),
-      b.denominator,
-    )
-  }
 }

@@ -33,12 +33,9 @@ pub fn solve(component_count: ComponentCount, builds: [Build]) -> Outcome {
 
   var solutions = Solutions(component_count + 1), independent = List<Build>()
   for at, build in builds {
-    invariant solutions.unknown_count() == component_count + 1
     invariant every costs: Costs {
       solutions.has(costs) == fits(costs, component_count, builds[..at])
     }
-
-    invariant every kept in independent { builds.has(kept) }
 
     weights = weights_of(build.flags, component_count)
     proof weights_give_size(weights, build.flags, component_count)
@@ -117,8 +114,8 @@ proof fn weights_give_costs(
   }
 }
 
-// Two flag sets that differ only in flags on whose costs a and b agree have sizes on which they
-// agree alike.
+// If a and b agree on the cost of each flag that's in just one of two sets, then they agree on the
+// difference between those sets' sizes.
 pub proof fn known_costs_cancel(a: Costs, b: Costs, one: Flags, other: Flags, end: Int) {
   require every flag in 0..128 {
     if flag < end and one.has(flag) != other.has(flag) { a.agrees_at(b, flag + 1) }

@@ -78,8 +78,6 @@ fn flag_with_two_costs(measured: [Build]) -> List<Build>? {
     invariant every _, pair in first_pairs { measured.has(pair.0) and measured.has(pair.1) }
 
     for flag in on.flags.list() {
-      invariant every _, pair in first_pairs { measured.has(pair.0) and measured.has(pair.1) }
-
       off = by_flags.get(on.flags.without(flag)) else continue
       (first_off, first_on) = first_pairs.get_or_insert(flag, (off, on))
       if on.bytes - off.bytes != first_on.bytes - first_off.bytes {
@@ -108,8 +106,6 @@ fn first_dependency(component_count: ComponentCount, measured: [Build]) -> List<
 
   var group = List<Build>()
   for at in 0..last {
-    invariant every build in group { measured.has(build) }
-
     multiple = multiples.value_at(at) else panic("independent builds combine in only one way")
     if not multiple.numerator.is_zero() { group.push(suspects[at]) }
   }

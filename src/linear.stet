@@ -54,14 +54,7 @@ pub fn Solutions.value_of(self, weights: [Int]) -> Fraction? {
     return none
   }
 
-  value = Fraction(weighted_sum(weights, @point), @denominator)
-  prove every x: Assignment {
-    if @has(x) { value.equals(x.sum(weights), x.denominator) }
-  } by {
-    sum_is_fixed(self, weights, x, value)
-  }
-
-  value
+  Fraction(weighted_sum(weights, @point), @denominator)
 }
 
 // Returns one unknown's value, or none if it differs between solutions.
@@ -73,22 +66,7 @@ pub fn Solutions.value_at(self, unknown: Int) -> Fraction? {
     }
   }
 
-  if not @determines(unknown) { return none }
-  value = Fraction(@point[unknown], @denominator)
-  prove every x: Assignment {
-    if @has(x) { value.equals(x.numerators[unknown], x.denominator) }
-  } by {
-    same_ratio(
-      value.numerator.value(),
-      value.denominator.value(),
-      @point[unknown].value(),
-      @denominator.value(),
-      x.numerators[unknown],
-      x.denominator,
-    )
-  }
-
-  value
+  if @determines(unknown) { Fraction(@point[unknown], @denominator) } else { none }
 }
 
 // Returns true if an unknown has the same value in every solution.
@@ -141,14 +119,7 @@ pub fn Solutions.add(edit self, weights: [Int], total: Int) -> Effect {
   pivot = @directions.swap_remove(at)
   slope = weighted_sum(weights, pivot)
   @point = eliminate(@point, slope, pivot, excess, @denominator)
-  spec rest = @directions
-  for done, edit direction in @directions {
-    invariant @directions.size == rest.size
-    invariant every i in done..rest.size { @directions[i] == rest[i] }
-    invariant every i in 0..done {
-      is_eliminated(@directions[i], rest[i], pivot, weights, before.denominator.value())
-    }
-
+  for edit direction in @directions {
     direction = eliminate(direction, slope, pivot, weighted_sum(weights, direction), @denominator)
   }
 

@@ -58,10 +58,7 @@ proof fn dot_is_linear(f: [Int], z: [Int], c: Int, x: [Int], a: Int, y: [Int], b
   claim dot_before(f, z, end) * c == dot_before(f, x, end) * a - dot_before(f, y, end) * b
   decreases end
 
-  if end > 0 {
-    dot_is_linear(f, z, c, x, a, y, b, end - 1)
-    prove item(z, end - 1) * c == item(x, end - 1) * a - item(y, end - 1) * b
-  }
+  if end > 0 { dot_is_linear(f, z, c, x, a, y, b, end - 1) }
 }
 
 proof fn dot_commutes(a: [Int], b: [Int], end: Int) {
@@ -74,8 +71,6 @@ proof fn dot_of_mixed_weights(f: [Int], a: Int, g: [Int], b: Int, x: [Int]) {
 
   dot_is_linear(x, mix(f, a, g, b), 1, f, a, g, b, f.size)
   dot_commutes(x, mix(f, a, g, b), f.size)
-  dot_commutes(x, f, f.size)
-  dot_commutes(x, g, f.size)
 }
 
 proof fn dot_with_axis(f: [Int], unit: [Int], axis: Int, end: Int) {
@@ -111,39 +106,16 @@ proof fn axes_reach_everything(solutions: Solutions, x: Assignment) {
     }
 
     dot_with_zeros(form.weights, x.numerators, size)
-    dot_with_zeros(form.weights, values(solutions.point), size)
   }
 }
 
 proof fn solution_agrees(solutions: Solutions, weights: [Int], x: Assignment) {
   require weights.size == solutions.point.size, ignores(weights, solutions.directions)
   claim if solutions.has(x) { solutions.agrees_on(x, weights) }
-
-  form = Form { weights }
-  prove if solutions.has(x) { solutions.agrees_on(x, form.weights) }
 }
 
 pub proof fn example_is_a_solution(solutions: Solutions) {
   claim solutions.has(solutions.example())
-}
-
-proof fn sum_is_fixed(solutions: Solutions, weights: [Int], x: Assignment, value: Fraction) {
-  spec sum = dot(weights, values(solutions.point))
-
-  require weights.size == solutions.point.size, ignores(weights, solutions.directions)
-  require value.equals(sum, solutions.denominator.value())
-
-  claim if solutions.has(x) { value.equals(x.sum(weights), x.denominator) }
-
-  solution_agrees(solutions, weights, x)
-  same_ratio(
-    value.numerator.value(),
-    value.denominator.value(),
-    sum,
-    solutions.denominator.value(),
-    x.sum(weights),
-    x.denominator,
-  )
 }
 
 proof fn point_decides(solutions: Solutions, weights: [Int], total: Int, x: Assignment) {
@@ -152,7 +124,6 @@ proof fn point_decides(solutions: Solutions, weights: [Int], total: Int, x: Assi
     x.satisfies(weights, total) == solutions.example().satisfies(weights, total)
   }
 
-  solution_agrees(solutions, weights, x)
   sum = dot(weights, values(solutions.point))
   same_ratio(total, 1, sum, solutions.denominator.value(), x.sum(weights), x.denominator)
   same_ratio(total, 1, x.sum(weights), x.denominator, sum, solutions.denominator.value())
@@ -165,23 +136,14 @@ proof fn unknown_is_fixed(solutions: Solutions, unknown: Int, x: Assignment) {
 
   size = solutions.point.size
   unit = range_list(0, size).map(i => if i == unknown { 1 } else { 0 })
-  prove every i in 0..solutions.directions.size {
-    dot(unit, values(solutions.directions[i])) == 0
-  } by {
-    axis_picks(unit, unknown, values(solutions.directions[i]))
-  }
+  prove every i in 0..solutions.directions.size { dot(unit, values(solutions.directions[i])) == 0 }
 
-  solution_agrees(solutions, unit, x)
   axis_picks(unit, unknown, x.numerators)
-  axis_picks(unit, unknown, values(solutions.point))
 }
 
 proof fn axis_picks(unit: [Int], axis: Int, x: [Int]) {
   require is_axis(unit, unit.size, axis), 0 <= axis < unit.size
   claim dot(unit, x) == item(x, axis)
-
-  dot_commutes(unit, x, unit.size)
-  dot_with_axis(x, unit, axis, unit.size)
 }
 
 // A step from the point along the direction is another solution, with another sum.
@@ -230,8 +192,6 @@ proof fn step_keeps_solutions(
     } by {
       step_adds_nothing(before, after, at, weights, total, x, form.weights)
     }
-
-    prove before.has(x)
   }
 
   if before.has(x) and x.satisfies(weights, total) {
@@ -242,8 +202,6 @@ proof fn step_keeps_solutions(
     } by {
       step_loses_nothing(before, after, at, weights, total, x, form.weights)
     }
-
-    prove after.has(x)
   }
 }
 
@@ -323,7 +281,6 @@ proof fn step_meets_equation(
 
   step_moves_point(before, after, at, weights, total, weights)
   prove dot(weights, values(after.point)) == total * after.denominator.value()
-  point_decides(after, weights, total, x)
 }
 
 proof fn step_adds_nothing(
@@ -345,16 +302,7 @@ proof fn step_adds_nothing(
     step_moves_direction(before, after, at, weights, total, f, i)
   }
 
-  solution_agrees(after, f, x)
   step_moves_point(before, after, at, weights, total, f)
-  same_ratio(
-    x.sum(f),
-    x.denominator,
-    dot(f, values(after.point)),
-    after.denominator.value(),
-    dot(f, values(before.point)),
-    before.denominator.value(),
-  )
 }
 
 // If no new direction changes f, then f mixed with the equation makes a sum g that no old direction
@@ -376,6 +324,7 @@ proof fn step_loses_nothing(
   share = dot(f, values(before.directions[at]))
   g = mix(f, slope, weights, share)
   prove every i in 0..before.directions.size { dot(g, values(before.directions[i])) == 0 } by {
+    // The pivot cancels by the choice of g, and the rest because f ignores what they became.
     dot_of_mixed_weights(f, slope, weights, share, values(before.directions[i]))
     if i != at {
       now_at = if i == after.directions.size { at } else { i }

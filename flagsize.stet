@@ -124,6 +124,7 @@ pub fn Model.size_of(self, enabled: Flags) -> Answer fails UnknownFlag {
 // For the base cost, ask for the size of `Flags {}`.
 pub fn Model.cost_of(self, flag: Int) -> Fraction? fails UnknownFlag {
   claim succeeds == (0 <= flag < @component_count)
+  claim if succeeds { (result is not none) == @fixes_cost(flag) }
   claim if succeeds and result is some(cost) {
     every costs: Costs {
       if @allows(costs) {
@@ -191,8 +192,5 @@ pub spec fn Model.settles(self, missing: Flags, enabled: Flags) -> Bool {
   }
 }
 
-spec fn Model.fixes_cost(self, flag: Int) -> Bool {
-  every costs: Costs {
-    if @allows(costs) { costs.agrees_at(@solutions.example(), flag + 1) }
-  }
-}
+// Whether all of the cost assignments that fit give this flag the same cost.
+pub spec fn Model.fixes_cost(self, flag: Int) -> Bool { @solutions.fixes(flag + 1) }

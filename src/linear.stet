@@ -60,6 +60,7 @@ pub fn Solutions.value_of(self, weights: [Int]) -> Fraction? {
 // Returns one unknown's value, or none if it differs between solutions.
 pub fn Solutions.value_at(self, unknown: Int) -> Fraction? {
   require 0 <= unknown < @point.size
+  claim (result is not none) == @fixes(unknown)
   claim if result is some(value) {
     every x: Assignment {
       if @has(x) { value.equals(x.numerators[unknown], x.denominator) }
@@ -72,13 +73,13 @@ pub fn Solutions.value_at(self, unknown: Int) -> Fraction? {
 // Returns true if an unknown has the same value in every solution.
 pub fn Solutions.determines(self, unknown: Int) -> Bool {
   require 0 <= unknown < @point.size
-  claim if result {
-    every x: Assignment {
-      if @has(x) { x.agrees_at(@example(), unknown) }
-    }
+  claim result == @fixes(unknown)
+
+  if @directions.find_where(direction => not direction[unknown].is_zero()) is some(at) {
+    proof direction_changes_unknown(self, unknown, at)
+    return false
   }
 
-  if @directions.any(direction => not direction[unknown].is_zero()) { return false }
   prove every x: Assignment {
     if @has(x) { x.agrees_at(@example(), unknown) }
   } by {
@@ -231,6 +232,13 @@ pub spec fn Solutions.has(self, x: Assignment) -> Bool {
     if form.weights.size == @point.size and ignores(form.weights, @directions) {
       @agrees_on(x, form.weights)
     }
+  }
+}
+
+// Whether an unknown has the same value in every solution.
+pub spec fn Solutions.fixes(self, unknown: Int) -> Bool {
+  every x: Assignment {
+    if @has(x) { x.agrees_at(@example(), unknown) }
   }
 }
 

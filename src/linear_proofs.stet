@@ -171,6 +171,20 @@ proof fn direction_changes_sum(solutions: Solutions, weights: [Int], at: Int) {
   prove solutions.has(moved) and not solutions.agrees_on(moved, weights)
 }
 
+proof fn direction_changes_unknown(solutions: Solutions, unknown: Int, at: Int) {
+  require 0 <= unknown < solutions.point.size, 0 <= at < solutions.directions.size
+  require solutions.directions[at][unknown].value() != 0
+  claim not solutions.fixes(unknown)
+
+  unit = range_list(0, solutions.point.size).map(i => if i == unknown { 1 } else { 0 })
+  axis_picks(unit, unknown, values(solutions.directions[at]))
+  axis_picks(unit, unknown, values(solutions.point))
+  direction_changes_sum(solutions, unit, at)
+  prove every x: Assignment { x.sum(unit) == item(x.numerators, unknown) } by {
+    axis_picks(unit, unknown, x.numerators)
+  }
+}
+
 proof fn step_keeps_solutions(
   before: Solutions,
   after: Solutions,

@@ -11,3 +11,10 @@
 4. If I measured a flag set twice with different sizes, I'm told about that conflict.
 5. Measurements that no additive model explains are never averaged or dropped. I'm shown a small set of my builds that really do conflict, and I'm never told of a conflict when there is none.
 6. A flag outside the component count that I declared is rejected, in a measurement or in a question.
+
+## Other rules
+- The flag set to measure is the one that was asked about, less the flags whose own costs are known. So it may be the very set that was asked about, or the empty one. If it can't be built, measuring the set that was asked about settles the question too.
+- A conflict isn't always the smallest there is, since finding that is a hard search. It has four builds if two pairs of builds differ by just the same flag and disagree on its cost. Otherwise builds with few flags are preferred, and it has at most the component count plus two.
+- For a flag set that has several sizes, the pair is its first measurement and the first that differs. Other conflicts aren't reported until no such set is left.
+- An unknown flag is reported ahead of any conflict. It's the lowest one in the first build that has any.
+- A measured size is from 0 to 2^63 - 1 bytes, and a component count from 0 to 128. Their types enforce that, so a caller checks a number from outside with `ByteCount.of` or `ComponentCount.of`.

@@ -178,11 +178,7 @@ proof fn direction_changes_unknown(solutions: Solutions, unknown: Int, at: Int) 
 
   unit = range_list(0, solutions.point.size).map(i => if i == unknown { 1 } else { 0 })
   axis_picks(unit, unknown, values(solutions.directions[at]))
-  axis_picks(unit, unknown, values(solutions.point))
   direction_changes_sum(solutions, unit, at)
-  prove every x: Assignment { x.sum(unit) == item(x.numerators, unknown) } by {
-    axis_picks(unit, unknown, x.numerators)
-  }
 }
 
 proof fn step_keeps_solutions(

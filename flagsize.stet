@@ -50,6 +50,13 @@ pub fn fit(component_count: ComponentCount, measured: [Build]) -> Model
   spec is_in_range = every build in measured { build.flags.is_within(component_count) }
 
   claim (fails UnknownFlag(_)) == not is_in_range
+  claim if fails UnknownFlag(unknown) {
+    any at, build in measured {
+      unknown.is_lowest_in(build.flags, component_count)
+        and every earlier in measured[..at] { earlier.flags.is_within(component_count) }
+    }
+  }
+
   claim (fails Conflict(_)) == (is_in_range and nothing_fits(component_count, measured))
   claim if fails Conflict(conflict) {
     conflict.is_real(component_count, measured) and conflict.has_every_remeasured_set(measured)
@@ -75,6 +82,7 @@ pub fn fit(component_count: ComponentCount, measured: [Build]) -> Model
 // Says how big a build with just these flags is, or what to measure to find out.
 pub fn Model.size_of(self, enabled: Flags) -> Answer fails UnknownFlag {
   claim succeeds == enabled.is_within(@component_count)
+  claim if fails unknown { unknown.is_lowest_in(enabled, @component_count) }
   claim if succeeds {
     match result {
       :size(bytes) => every costs: Costs {
@@ -124,6 +132,10 @@ pub fn Model.size_of(self, enabled: Flags) -> Answer fails UnknownFlag {
 // For the base cost, ask for the size of `Flags {}`.
 pub fn Model.cost_of(self, flag: Int) -> Fraction? fails UnknownFlag {
   claim succeeds == (0 <= flag < @component_count)
+  claim if fails unknown {
+    unknown.flag == flag and unknown.component_count == @component_count
+  }
+
   claim if succeeds { (result is not none) == @fixes_cost(flag) }
   claim if succeeds and result is some(cost) {
     every costs: Costs {

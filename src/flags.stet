@@ -25,6 +25,7 @@ pub Flags is Shown {
 // Returns the set of these flags, which may be in any order and may repeat.
 pub fn Flags.of(flags: [Int]) -> Flags fails UnknownFlag {
   claim fails == flags.any(flag => flag < 0 or flag >= 128)
+  claim if fails unknown { flags.has(unknown.flag) and not (0 <= unknown.flag < 128) }
   claim if succeeds {
     every flag: Int { result.has(flag) == flags.has(flag) }
   }
@@ -71,6 +72,7 @@ pub fn Flags.list(self) -> List<Int> {
 // Fails with the lowest flag that a product with so many components doesn't have.
 pub fn Flags.check_within(self, component_count: ComponentCount) fails UnknownFlag {
   claim succeeds == @is_within(component_count)
+  claim if fails unknown { unknown.is_lowest_in(self, component_count) }
 
   for flag in component_count..max_components {
     if @has(flag) { fail UnknownFlag { flag, component_count } }
@@ -83,4 +85,12 @@ pub spec fn Flags.is_within(self, component_count: Int) -> Bool {
   every flag in 0..128 {
     if @has(flag) { flag < component_count }
   }
+}
+
+// Whether this names the lowest of the flags that a product with so many components doesn't have.
+pub spec fn UnknownFlag.is_lowest_in(self, flags: Flags, component_count: ComponentCount) -> Bool {
+  @component_count == component_count
+    and @flag >= component_count
+    and flags.has(@flag)
+    and every lower in component_count..@flag { not flags.has(lower) }
 }

@@ -63,3 +63,10 @@ test "a flag outside the declared count is rejected" {
   expect fit(count, []).cost_of(count) fails unknown
   expect fit(count, []).cost_of(-1) fails UnknownFlag { flag: -1, component_count: count }
 }
+
+test "the unknown flag that's named is the lowest, in the first build that has any" {
+  measured = [build([0, 3], 1), build([2, 127, 9, 70], 2), build([4], 3), build([100], 4)]
+  expect fit(4, measured) fails UnknownFlag { flag: 9, component_count: 4 }
+  expect fit(10, measured) fails UnknownFlag { flag: 70, component_count: 10 }
+  expect fit(4, []).size_of(measured[1].flags) fails UnknownFlag { flag: 9, component_count: 4 }
+}

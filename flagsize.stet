@@ -96,6 +96,7 @@ pub fn Model.size_of(self, enabled: Flags) -> Answer fails UnknownFlag {
         and @leaves_open(missing)
         and missing.is_within(@component_count)
         and @settles(missing, enabled)
+        and @are_open_flags(missing, enabled)
     }
   }
 
@@ -154,16 +155,13 @@ pub fn Model.cost_of(self, flag: Int) -> Fraction? fails UnknownFlag {
 
 // The two sets' sizes differ by a known amount, so measuring either one gives the other's.
 fn Model.without_known_costs(self, enabled: Flags) -> Flags {
-  claim every flag in 0..128 {
-    if result.has(flag) { enabled.has(flag) }
-  }
-
-  claim @settles(result, enabled)
+  proved require enabled.is_within(@component_count)
+  claim @are_open_flags(result, enabled) and @settles(result, enabled)
 
   var missing = enabled
   for flag in 0..@component_count {
     invariant every other in 0..128 {
-      if missing.has(other) != enabled.has(other) { @fixes_cost(other) }
+      missing.has(other) == (enabled.has(other) and not (other < flag and @fixes_cost(other)))
     }
 
     if @solutions.determines(flag + 1) { missing = missing.without(flag) }
@@ -201,6 +199,13 @@ pub spec fn Model.settles(self, missing: Flags, enabled: Flags) -> Bool {
     every b: Costs {
       if @allows(a) and @allows(b) and same_size(a, b, missing) { same_size(a, b, enabled) }
     }
+  }
+}
+
+// Whether `missing` has just those flags of `enabled` whose own costs aren't known.
+pub spec fn Model.are_open_flags(self, missing: Flags, enabled: Flags) -> Bool {
+  every flag in 0..128 {
+    missing.has(flag) == (enabled.has(flag) and not @fixes_cost(flag))
   }
 }
 

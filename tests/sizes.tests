@@ -19,6 +19,17 @@ test "a refusal names the flags whose costs are missing, and measuring them sett
   expect answer(fit(4, measured + [build([2, 3], 1500)]), [0, 1, 2, 3]) == "1,730 bytes"
 }
 
+test "a known cost is left out of what to measure, wherever its flag is in the mask" {
+  known = [0, 31, 63, 64, 100, 127]
+  open = [1, 62, 65, 126]
+  model = fit(128, known.map(flag => build([flag], 1000 + flag)) + [build([], 1000)])
+  expect model.size_of(Flags.of(known[..] + open)) == :measure(Flags.of(open))
+  expect model.size_of(Flags.of(known)) == :size(1385)
+  for flag in 0..128 {
+    expect model.cost_of(flag)?.to_int() == if known.has(flag) { flag } else { none }
+  }
+}
+
 test "a flag's cost can be known while the base isn't" {
   model = fit(3, [build([0], 500), build([0, 1], 470)])
   expect model.cost_of(1)?.to_int() == -30

@@ -49,3 +49,19 @@ test "sizes at both ends of their range can conflict" {
   measured = [build([], most), build([0], 0), build([1], 0), build([0, 1], most)]
   expect fit(2, measured) fails Conflict(conflict) and conflict.groups == [measured]
 }
+
+// Each three conflict with the base. By their masks alone, the busy ones would come first.
+test "builds with few flags are preferred, however high their flags are" {
+  (count, a, b, c, d) = each((10, 6, 7, 8, 9), (128, 63, 64, 126, 127))
+  busy = [build([0, 1, 2], 130), build([3, 4, 5], 130), build([0, 1, 2, 3, 4, 5], 161)]
+  simple = [build([a, b], 120), build([c, d], 120), build([a, b, c, d], 141)]
+  base: List<Build> = [build([], 100)]
+  expect fit(count, base + busy + simple) fails Conflict(conflict)
+    and conflict.groups == [base + simple]
+}
+
+test "of two interactions, the one among builds with fewer flags is shown" {
+  busy = [build([0, 1], 5), build([0, 1, 2], 6), build([0, 1, 3], 7), build([0, 1, 2, 3], 9)]
+  simple = [build([], 100), build([64], 110), build([127], 120), build([64, 127], 131)]
+  expect fit(128, busy[..] + simple) fails Conflict(conflict) and conflict.groups == [simple]
+}

@@ -58,3 +58,49 @@ test "an interaction among dense builds is still shown in four" {
     and conflict.groups[0].size == 4
     and square.all(build => conflict.groups[0].has(build))
 }
+
+// A base, each flag alone and a build of the first few flags that's one byte off. The flags are
+// shuffled, so that both the needed builds and the spare ones are all over the mask.
+test "a conflict of any size has just the builds that it needs" {
+  set_time_limit(120s)
+  combined = each(3, 7, 64, 127, 128)
+  var rng = random.new(u64(combined)), flags = List.filled_by(128, flag => flag)
+  rng.shuffle(edit flags)
+  singles = flags.map(flag => Build { flags: Flags.of([flag]), bytes: 1010 })
+  base = Build { flags: Flags {}, bytes: 1000 }
+  wrong = Build { flags: Flags.of(flags[..combined]), bytes: 1001 + 10 * combined }
+
+  expect fit(128, singles + [wrong, base]) fails Conflict(conflict)
+    and conflict.groups.size == 1
+    and conflict.groups[0].size == combined + 2
+    and (singles[..combined] + [wrong, base]).all(build => conflict.groups[0].has(build))
+}
+
+test "a conflict among dense builds leaves out those that have no part in it" {
+  set_time_limit(120s)
+  var builds = dense_builds(100)
+  (a, b) = (builds[10].flags.mask, builds[20].flags.mask)
+
+  // A union and an intersection have the same flags between them as the two sets do.
+  total = builds[10].bytes + builds[20].bytes
+  needed = [
+    builds[10],
+    builds[20],
+    Build { flags: Flags { mask: a.bit_and(b) }, bytes: 1 },
+    Build { flags: Flags { mask: a.bit_or(b) }, bytes: total },
+  ]
+
+  builds.extend(needed[2..])
+  expect fit(128, builds) fails Conflict(conflict)
+    and conflict.groups[0].size == 4
+    and needed.all(build => conflict.groups[0].has(build))
+}
+
+test "a set that was measured twice is found among dense builds that also conflict" {
+  set_time_limit(120s)
+  var builds = dense_builds(200)
+  builds[40].bytes += 1
+  again = Build { ..builds[150], bytes: 0 }
+  expect fit(128, builds + [again]) fails Conflict(conflict)
+    and conflict.groups == [[builds[150], again]]
+}

@@ -19,7 +19,7 @@ fn rank(take rows: List<List<Int>>) -> Int {
   found
 }
 
-const most_components = 6
+const most_components = 12
 
 fn row_of(flags: Flags) -> List<Int> {
   List.filled_by(most_components, flag => Int((flags.mask.low >> flag) & 1)) + [1]
@@ -78,9 +78,26 @@ fn check_answers(model: Model, builds: [Build]) {
   }
 }
 
-fn check_conflict(conflict: Conflict, builds: [Build]) {
+fn flag_count(build: Build) -> Int { row_of(build.flags).sum() - 1 }
+
+// Whether two pairs of builds differ by just the same flag, and disagree on its cost.
+fn has_flag_with_two_costs(builds: [Build]) -> Bool {
+  var costs = Map<u64, Int>()
+  for on in builds {
+    for off in builds {
+      bit = on.flags.mask.low ^ off.flags.mask.low
+      if bit.count_ones() != 1 or on.flags.mask.low & bit == 0 { continue }
+      if costs.get_or_insert(bit, on.bytes - off.bytes) != on.bytes - off.bytes { return true }
+    }
+  }
+
+  false
+}
+
+fn check_conflict(conflict: Conflict, component_count: Int, builds: [Build]) {
   for group in conflict.groups {
     expect group.all(build => builds.has(build)) and not is_additive(group)
+    expect group.size <= component_count + 2
     for at in 0..group.size { expect is_additive(group[..at] + group[at + 1..]) }
   }
 
@@ -91,13 +108,28 @@ fn check_conflict(conflict: Conflict, builds: [Build]) {
 
   expect conflict.groups.size == max(1, remeasured.size)
   for flags in remeasured {
-    expect conflict.groups.any(group => group.all(build => build.flags == flags))
+    same = builds.filter(build => build.flags == flags)
+    differing = same.filter(build => build.bytes != same[0].bytes)
+    expect conflict.groups.has([same[0], differing[0]])
+  }
+
+  if remeasured.is_empty() { check_preference(conflict.groups[0], builds) }
+}
+
+// No conflict of the kind that's reported can be made of builds that all have fewer flags.
+fn check_preference(group: [Build], builds: [Build]) {
+  simpler = builds.filter(build => group.any(member => flag_count(build) < flag_count(member)))
+  if has_flag_with_two_costs(builds) {
+    expect group.size == 4 and has_flag_with_two_costs(group)
+    expect not has_flag_with_two_costs(simpler)
+  } else {
+    expect is_additive(simpler)
   }
 }
 
 fn check(component_count: Int, builds: [Build]) {
   model = fit(component_count, builds) catch Conflict(conflict) {
-    check_conflict(conflict, builds)
+    check_conflict(conflict, component_count, builds)
     return
   }
 
@@ -123,17 +155,38 @@ test "arbitrary measurements of four components" (measured: List<(Mask, u8)>) {
 }
 
 // Arbitrary sizes soon conflict, so these follow hidden costs, with an occasional slip.
-test "nearly additive measurements of up to six components" (seed: u64) {
-  var rng = random.new(seed)
-  count = 3 + rng.below(most_components - 2)
+fn nearly_additive(edit rng: random.Rng, count: Int, build_count: Int) -> List<Build> {
   costs = List.filled_by(count, _ => rng.below(40) - 10)
   var masks = List.filled_by(1 << count, mask => mask), builds = List<Build>()
   rng.shuffle(edit masks)
-  for mask in masks.first_items(rng.below(2 * count + 2)) {
-    var bytes = 60 + Int(rng.below(6) == 0)
+  for mask in masks.first_items(build_count) {
+    var bytes = 10 * count + Int(rng.below(6) == 0)
     for flag, cost in costs { bytes += cost * ((mask >> flag) & 1) }
     builds.push(Build { flags: flags_of(mask), bytes })
   }
 
-  check(count, builds)
+  builds
+}
+
+test "nearly additive measurements of up to six components" (seed: u64) {
+  var rng = random.new(seed)
+  count = 3 + rng.below(4)
+  build_count = rng.below(2 * count + 2)
+  check(count, nearly_additive(edit rng, count, build_count))
+}
+
+// There are too many questions to ask them all here, so this checks only the conflicts.
+test "conflicts among seven to twelve components" (seed: u64) {
+  var rng = random.new(seed)
+  count = 7 + rng.below(most_components - 6)
+
+  // Some flags are left unused, or else a conflict would nearly always need every build.
+  used = count - rng.below(3)
+  builds = nearly_additive(edit rng, used, 2 * used)
+  _ = fit(count, builds) catch Conflict(conflict) {
+    check_conflict(conflict, count, builds)
+    return
+  }
+
+  expect is_additive(builds)
 }

@@ -2,7 +2,7 @@
 part of linear
 
 // Whether `z * c == x * a - y * b`, for vectors z, x and y.
-spec fn is_mix(z: [Int], c: Int, x: [Int], a: Int, y: [Int], b: Int) -> Bool {
+pub spec fn is_mix(z: [Int], c: Int, x: [Int], a: Int, y: [Int], b: Int) -> Bool {
   z.size == x.size and y.size == x.size and every i in 0..x.size { z[i] * c == x[i] * a - y[i] * b }
 }
 
@@ -53,7 +53,16 @@ spec fn is_step(before: Solutions, after: Solutions, at: Int, weights: [Int], to
     }
 }
 
-proof fn dot_is_linear(f: [Int], z: [Int], c: Int, x: [Int], a: Int, y: [Int], b: Int, end: Int) {
+pub proof fn dot_is_linear(
+  f: [Int],
+  z: [Int],
+  c: Int,
+  x: [Int],
+  a: Int,
+  y: [Int],
+  b: Int,
+  end: Int,
+) {
   require is_mix(z, c, x, a, y, b)
   claim dot_before(f, z, end) * c == dot_before(f, x, end) * a - dot_before(f, y, end) * b
   decreases end

@@ -283,3 +283,15 @@ pub proof fn condensation(
   border_multiplies(news, columns, pivot, weights)
   reducing_scales(news, olds, pivot, weights, divisor, [weights] + columns)
 }
+
+pub proof fn two_by_two(a: Row, b: Row, left: Row, right: Row) {
+  claim determinant([a, b], [left, right])
+    == dot(left, a) * dot(right, b) - dot(right, a) * dot(left, b)
+
+  columns: [Row] = [left, right]
+  prove columns.without(0) == [right] and columns.without(1) == [left]
+  prove determinant([a], [left]) == expansion([], a, [left], 1) == dot(left, a)
+  prove determinant([a], [right]) == expansion([], a, [right], 1) == dot(right, a)
+  prove determinant([a, b], columns) == expansion([a], b, columns, 2)
+  prove expansion([a], b, columns, 1) == dot(left, b) * dot(right, a)
+}

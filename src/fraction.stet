@@ -38,6 +38,7 @@ pub fn divide_exactly(multiple: Integer, factor: Integer) -> Integer {
   claim factor.value() != 0 and result.value() * factor.value() == multiple.value()
 
   division = multiple.div_rem_truncated(factor) else panic("a factor is never 0")
+  prove if is_multiple(multiple.value(), factor.value()) { division.remainder.is_zero() }
   if not division.remainder.is_zero() { panic("a factor leaves no remainder") }
   division.quotient
 }
@@ -45,4 +46,14 @@ pub fn divide_exactly(multiple: Integer, factor: Integer) -> Integer {
 // Whether the fraction's value is `numerator / denominator`.
 pub spec fn Fraction.equals(self, numerator: Int, denominator: Int) -> Bool {
   @numerator.value() * denominator == numerator * @denominator.value()
+}
+
+pub spec fn is_multiple(number: Int, factor: Int) -> Bool {
+  opaque
+
+  if factor == 0 { number == 0 } else { number == number / factor * factor }
+}
+
+pub proof fn product_is_multiple(times: Int, factor: Int) {
+  claim is_multiple(times * factor, factor)
 }

@@ -5,10 +5,11 @@
 //
 // All of the numbers are integers over one shared denominator, as in Bareiss's elimination. Each is
 // then a determinant of the input, so 129 equations of 0s and 1s need only about 400 bits.
-part linear_proofs
+part linear_proofs, linear_division
 
 import big { Integer }
-import ./fraction { Fraction, divide_exactly }
+import ./determinants { Row, determinant, is_reduced }
+import ./fraction { Fraction, divide_exactly, is_multiple }
 
 type Vector = List<Integer>
 
@@ -16,6 +17,7 @@ type Vector = List<Integer>
 pub type Solutions { point: Vector, denominator: Integer, directions: List<Vector> }
   claim @denominator.value() != 0
   claim every direction in @directions { direction.size == @point.size }
+  claim divides_minors(@denominator.value(), rows_of(@point, @denominator, @directions))
 
 // What an equation did. Only one that `narrowed` the solutions changed them.
 pub type Effect = narrowed | redundant | contradicted
@@ -25,11 +27,11 @@ pub fn Solutions.new(unknown_count: Size) -> Solutions {
   claim result.unknown_count() == unknown_count
   claim every x: Assignment { result.has(x) == (x.numerators.size == unknown_count) }
 
-  solutions = Solutions {
-    point: List.filled(unknown_count, Integer.from_int(0)),
-    denominator: Integer.from_int(1),
-    directions: List.filled_by(unknown_count, axis => unit_vector(unknown_count, axis)),
-  }
+  point = List.filled(unknown_count, Integer.from_int(0))
+  denominator = Integer.from_int(1)
+  directions = List.filled_by(unknown_count, axis => unit_vector(unknown_count, axis))
+  proof one_divides_minors(rows_of(point, denominator, directions))
+  solutions = Solutions { point, denominator, directions }
 
   prove every x: Assignment { solutions.has(x) == (x.numerators.size == unknown_count) } by {
     axes_reach_everything(solutions, x)
@@ -92,6 +94,7 @@ pub fn Solutions.determines(self, unknown: Int) -> Bool {
 // Keeps the solutions whose weighted sum is `total`, unless that would leave none.
 pub fn Solutions.add(edit self, weights: [Int], total: Int) -> Effect {
   require weights.size == @point.size
+  claim never panics except ["deep recursion"]
   claim @unknown_count() == (old self).unknown_count()
   claim if result == :contradicted {
     every x: Assignment {
@@ -115,6 +118,7 @@ pub fn Solutions.add(edit self, weights: [Int], total: Int) -> Effect {
   }
 
   spec before = self
+  proof step_divides(before, at, weights, total)
 
   // One direction is used up, to cancel the point's excess and every other direction's effect.
   pivot = @directions.swap_remove(at)
@@ -125,6 +129,7 @@ pub fn Solutions.add(edit self, weights: [Int], total: Int) -> Effect {
   }
 
   @denominator = slope
+  proof step_keeps_minors(before, @point, @denominator, @directions, at, weights, total)
   prove every x: Assignment { @has(x) == (before.has(x) and x.satisfies(weights, total)) } by {
     step_keeps_solutions(before, self, at, weights, total, x)
   }
@@ -157,7 +162,15 @@ fn eliminate(
   excess: Integer,
   divisor: Integer,
 ) -> Vector {
-  proved require pivot.size == vector.size
+  proved require pivot.size == vector.size, divisor.value() != 0
+  proved require divides_mix(
+    divisor.value(),
+    values(vector),
+    slope.value(),
+    values(pivot),
+    excess.value(),
+  )
+  claim never panics except ["deep recursion"]
   claim is_mix(
     values(result),
     divisor.value(),

@@ -1,5 +1,6 @@
 // Measured builds, read as equations. The unknowns are the base cost and then each flag's cost.
 import ./flags { ComponentCount, Flags }
+import ./independence { are_independent, is_open }
 import ./linear { Assignment, Solutions, dot, dot_before, item }
 
 pub type ByteCount = Int where it >= 0
@@ -24,25 +25,38 @@ pub fn weights_of(flags: Flags, component_count: ComponentCount) -> List<Int> {
 
 // Finds all of the costs that fit the builds, or stops at the first build that leaves none.
 pub fn solve(component_count: ComponentCount, builds: [Build]) -> Outcome {
+  claim never panics except ["deep recursion"]
   claim match result {
     :solved(solutions) => solutions.unknown_count() == component_count + 1
       and every costs: Costs { solutions.has(costs) == fits(costs, component_count, builds) }
     :contradiction(suspects) => nothing_fits(component_count, builds)
+      and is_contradiction(component_count, suspects)
       and every build in suspects { builds.has(build) }
   }
 
   var solutions = Solutions(component_count + 1), independent = List<Build>()
   for at, build in builds {
+    invariant solutions.unknown_count() == component_count + 1
+    invariant independent.size + solutions.freedom() == component_count + 1
+    invariant are_independent(component_count, independent)
     invariant every costs: Costs {
       solutions.has(costs) == fits(costs, component_count, builds[..at])
     }
 
+    invariant every costs: Costs {
+      solutions.has(costs) == fits(costs, component_count, independent)
+    }
+
     weights = weights_of(build.flags, component_count)
     proof weights_give_size(weights, build.flags, component_count)
+    proof what_solutions_show(solutions, component_count, independent, build, weights)
     match solutions.add(weights, build.bytes) {
       :narrowed => independent.push(build)
       :redundant => {}
-      :contradicted => return :contradiction(independent + [build])
+      :contradicted => {
+        prove (independent + [build])[..independent.size] == independent
+        return :contradiction(independent + [build])
+      }
     }
   }
 
@@ -79,6 +93,18 @@ pub spec fn nothing_fits(component_count: Int, builds: [Build]) -> Bool {
   every costs: Costs { not fits(costs, component_count, builds) }
 }
 
+pub spec fn something_fits(component_count: Int, builds: [Build]) -> Bool {
+  any costs: Costs { fits(costs, component_count, builds) }
+}
+
+// Whether these are independent builds, followed by one whose size isn't what they determine.
+pub spec fn is_contradiction(component_count: Int, suspects: [Build]) -> Bool {
+  0 < suspects.size <= component_count + 2
+    and are_independent(component_count, suspects[..suspects.size - 1])
+    and something_fits(component_count, suspects[..suspects.size - 1])
+    and nothing_fits(component_count, suspects)
+}
+
 pub spec fn same_size(a: Costs, b: Costs, flags: Flags) -> Bool {
   size_under(a, flags) * b.denominator == size_under(b, flags) * a.denominator
 }
@@ -86,6 +112,40 @@ pub spec fn same_size(a: Costs, b: Costs, flags: Flags) -> Bool {
 pub spec fn are_weights_of(weights: [Int], flags: Flags, component_count: ComponentCount) -> Bool {
   weights.size == component_count + 1 and weights[0] == 1 and every at in 1..weights.size {
     weights[at] == if flags.has(at - 1) { 1 } else { 0 }
+  }
+}
+
+proof fn what_solutions_show(
+  solutions: Solutions,
+  component_count: ComponentCount,
+  builds: [Build],
+  new: Build,
+  weights: [Int],
+) {
+  require are_weights_of(weights, new.flags, component_count),
+    are_independent(component_count, builds)
+  require every costs: Costs { solutions.has(costs) == fits(costs, component_count, builds) }
+  claim something_fits(component_count, builds)
+  claim if solutions.leaves_open(weights) { are_independent(component_count, builds + [new]) }
+
+  linear.example_is_a_solution(solutions)
+  weights_give_size(weights, new.flags, component_count)
+  prove every costs: Costs {
+    if solutions.has(costs) and not solutions.agrees_on(costs, weights) {
+      is_open(component_count, builds, new.flags)
+    }
+  } by {
+    independence.disagreement_is_open(
+      component_count,
+      builds,
+      new.flags,
+      costs,
+      solutions.example(),
+    )
+  }
+
+  if solutions.leaves_open(weights) {
+    independence.open_build_is_independent(component_count, builds, new)
   }
 }
 

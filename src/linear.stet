@@ -24,7 +24,7 @@ pub type Effect = narrowed | redundant | contradicted
 
 // Returns the solutions of no equations, in which every unknown is free.
 pub fn Solutions.new(unknown_count: Size) -> Solutions {
-  claim result.unknown_count() == unknown_count
+  claim result.unknown_count() == unknown_count and result.freedom() == unknown_count
   claim every x: Assignment { result.has(x) == (x.numerators.size == unknown_count) }
 
   point = List.filled(unknown_count, Integer.from_int(0))
@@ -96,6 +96,12 @@ pub fn Solutions.add(edit self, weights: [Int], total: Int) -> Effect {
   require weights.size == @point.size
   claim never panics except ["deep recursion"]
   claim @unknown_count() == (old self).unknown_count()
+  claim if result == :narrowed {
+    (old self).leaves_open(weights) and @freedom() == (old self).freedom() - 1
+  } else {
+    identical(self, old self)
+  }
+
   claim if result == :contradicted {
     every x: Assignment {
       if (old self).has(x) { not x.satisfies(weights, total) }
@@ -118,6 +124,7 @@ pub fn Solutions.add(edit self, weights: [Int], total: Int) -> Effect {
   }
 
   spec before = self
+  proof direction_changes_sum(before, weights, at)
   proof step_divides(before, at, weights, total)
 
   // One direction is used up, to cancel the point's excess and every other direction's effect.
@@ -232,6 +239,9 @@ pub spec fn Assignment.agrees_at(self, other: Assignment, unknown: Int) -> Bool 
 }
 
 pub spec fn Solutions.unknown_count(self) -> Int { @point.size }
+
+// How many more equations could narrow the solutions.
+pub spec fn Solutions.freedom(self) -> Int { @directions.size }
 
 // One of the solutions.
 pub spec fn Solutions.example(self) -> Assignment {

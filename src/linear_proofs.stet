@@ -6,7 +6,7 @@ pub spec fn is_mix(z: [Int], c: Int, x: [Int], a: Int, y: [Int], b: Int) -> Bool
   z.size == x.size and y.size == x.size and every i in 0..x.size { z[i] * c == x[i] * a - y[i] * b }
 }
 
-spec fn mix(x: [Int], a: Int, y: [Int], b: Int) -> [Int] {
+pub spec fn mix(x: [Int], a: Int, y: [Int], b: Int) -> [Int] {
   claim if x.size == y.size { is_mix(result, 1, x, a, y, b) }
 
   range_list(0, x.size).map(i => item(x, i) * a - item(y, i) * b)

@@ -53,7 +53,7 @@ proof fn minor_is_multiple(divisor: Int, rows: [Row], minor: Minor) {
   claim is_multiple(determinant(minor.rows, minor.columns), divisor.power(minor.rows.size - 1))
 }
 
-proof fn dot_of_extended(a: [Int], a_last: Int, b: [Int], b_last: Int) {
+pub proof fn dot_of_extended(a: [Int], a_last: Int, b: [Int], b_last: Int) {
   require a.size == b.size
   claim dot(a + [a_last], b + [b_last]) == dot(a, b) + a_last * b_last
 

@@ -70,11 +70,11 @@ pub proof fn dot_is_linear(
   if end > 0 { dot_is_linear(f, z, c, x, a, y, b, end - 1) }
 }
 
-proof fn dot_commutes(a: [Int], b: [Int], end: Int) {
+pub proof fn dot_commutes(a: [Int], b: [Int], end: Int) {
   claim dot_before(a, b, end) == dot_before(b, a, end)
 }
 
-proof fn dot_of_mixed_weights(f: [Int], a: Int, g: [Int], b: Int, x: [Int]) {
+pub proof fn dot_of_mixed_weights(f: [Int], a: Int, g: [Int], b: Int, x: [Int]) {
   require f.size == g.size
   claim dot(mix(f, a, g, b), x) == dot(f, x) * a - dot(g, x) * b
 
@@ -82,7 +82,7 @@ proof fn dot_of_mixed_weights(f: [Int], a: Int, g: [Int], b: Int, x: [Int]) {
   dot_commutes(x, mix(f, a, g, b), f.size)
 }
 
-proof fn dot_with_axis(f: [Int], unit: [Int], axis: Int, end: Int) {
+pub proof fn dot_with_axis(f: [Int], unit: [Int], axis: Int, end: Int) {
   require is_axis(unit, unit.size, axis), 0 <= axis < unit.size
   claim dot_before(f, unit, end) == if axis < end { item(f, axis) } else { 0 }
 }

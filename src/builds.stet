@@ -28,6 +28,7 @@ pub fn solve(component_count: ComponentCount, builds: [Build]) -> Outcome {
   claim never panics except ["deep recursion"]
   claim match result {
     :solved(solutions) => solutions.unknown_count() == component_count + 1
+      and fits(solutions.example(), component_count, builds)
       and every costs: Costs { solutions.has(costs) == fits(costs, component_count, builds) }
     :contradiction(suspects) => nothing_fits(component_count, builds)
       and is_contradiction(component_count, suspects)
@@ -60,6 +61,7 @@ pub fn solve(component_count: ComponentCount, builds: [Build]) -> Outcome {
     }
   }
 
+  proof linear.example_is_a_solution(solutions)
   :solved(solutions)
 }
 
@@ -97,6 +99,14 @@ pub spec fn something_fits(component_count: Int, builds: [Build]) -> Bool {
   any costs: Costs { fits(costs, component_count, builds) }
 }
 
+// Whether no costs fit these builds, though some do if any one of them is left out. It never takes
+// more than one build for each cost, and one besides.
+pub spec fn is_minimal_conflict(component_count: Int, group: [Build]) -> Bool {
+  nothing_fits(component_count, group)
+    and group.size <= component_count + 2
+    and every spare in 0..group.size { something_fits(component_count, group.without(spare)) }
+}
+
 // Whether these are independent builds, followed by one whose size isn't what they determine.
 pub spec fn is_contradiction(component_count: Int, suspects: [Build]) -> Bool {
   0 < suspects.size <= component_count + 2
@@ -113,6 +123,11 @@ pub spec fn are_weights_of(weights: [Int], flags: Flags, component_count: Compon
   weights.size == component_count + 1 and weights[0] == 1 and every at in 1..weights.size {
     weights[at] == if flags.has(at - 1) { 1 } else { 0 }
   }
+}
+
+pub proof fn fewer_builds_fit(component_count: Int, builds: [Build], fewer: [Build]) {
+  require something_fits(component_count, builds), every build in fewer { builds.has(build) }
+  claim something_fits(component_count, fewer)
 }
 
 proof fn what_solutions_show(

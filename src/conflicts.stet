@@ -1,7 +1,16 @@
 // Explains why no costs fit some measurements, with as few builds as it can readily find.
-import ./builds { Build, nothing_fits, solve, weights_of }
+part conflicts_proofs
+
+import ./builds {
+  Build, Costs, fits, is_contradiction, is_minimal_conflict, nothing_fits, size_under, solve,
+  something_fits, weights_of,
+}
 import ./flags { ComponentCount, Flags }
-import ./linear { Solutions }
+import ./independence { is_open, mix_costs, singles_out }
+import ./linear { Assignment, Solutions }
+import ./multiples {
+  add_up, column, is_dependency, multiples_exist, only_one_term, sizes_add_up, sizes_under,
+}
 
 // Measurements that no additive model explains. No costs fit all of the builds in any one group,
 // but some do if any one of its builds is left out.
@@ -20,6 +29,7 @@ fn describe(group: [Build]) -> Text { group.map(build => "{build}").join(", ") }
 
 // Returns the conflict among builds that are known to have one.
 pub fn explain(component_count: ComponentCount, measured: [Build]) -> Conflict {
+  proved require nothing_fits(component_count, measured)
   claim result.is_real(component_count, measured) and result.has_every_remeasured_set(measured)
 
   pairs = remeasured_pairs(measured)
@@ -94,23 +104,49 @@ fn flag_with_two_costs(measured: [Build]) -> List<Build>? {
 // Its flags are a sum of multiples of the independent builds' flags, in exactly one way. So the
 // builds whose multiple isn't 0 are all needed for the conflict, and no others are.
 fn first_dependency(component_count: ComponentCount, measured: [Build]) -> List<Build> {
+  proved require nothing_fits(component_count, measured)
+  claim never panics except ["deep recursion"]
   claim every build in result { measured.has(build) }
+  claim is_minimal_conflict(component_count, result)
 
   :contradiction(suspects) = solve(component_count, measured) else panic("the builds conflict")
   rows = suspects.map(build => weights_of(build.flags, component_count))
   last = suspects.size - 1
-
-  // Here the unknowns are the multiples, and there's an equation for each cost.
-  var multiples = Solutions(last)
-  for cost, total in rows[last] { _ = multiples.add(rows[..last].map(row => row[cost]), total) }
+  proof multiples_exist(component_count, suspects, rows)
+  multiples = solve_multiples(rows[..last], rows[last])
+  proof sizes_add_up(multiples.example(), component_count, suspects, rows)
+  proof suspects_are_distinct(component_count, suspects)
 
   var group = List<Build>()
   for at in 0..last {
-    multiple = multiples.value_at(at) else panic("independent builds combine in only one way")
-    if not multiple.numerator.is_zero() { group.push(suspects[at]) }
+    invariant has_needed(group, suspects, multiples.example().numerators, at)
+
+    if not multiples.is_zero_in_example(at) { group.push(suspects[at]) }
   }
 
+  proof needed_builds_conflict(component_count, suspects, multiples.example(), group)
   group + [suspects[last]]
+}
+
+// Finds the multiples of the rows that add up to the target. There's an equation for each column.
+fn solve_multiples(rows: [List<Int>], target: [Int]) -> Solutions {
+  proved require every row in rows { row.size == target.size }
+  proved require any x: Assignment { add_up(x, rows, target, target.size) }
+  claim never panics except ["deep recursion"]
+  claim result.unknown_count() == rows.size and add_up(result.example(), rows, target, target.size)
+
+  var solutions = Solutions(rows.size)
+  for at, total in target {
+    invariant solutions.unknown_count() == rows.size
+    invariant every x: Assignment { solutions.has(x) == add_up(x, rows, target, at) }
+
+    weights = rows.map(row => row[at])
+    prove weights == column(rows, at)
+    _ = solutions.add(weights, total)
+  }
+
+  proof linear.example_is_a_solution(solutions)
+  solutions
 }
 
 // Whether there's a group, and each is made of measured builds that no costs fit.

@@ -72,6 +72,14 @@ pub fn Solutions.value_at(self, unknown: Int) -> Fraction? {
   if @determines(unknown) { Fraction(@point[unknown], @denominator) } else { none }
 }
 
+// Returns true if an unknown is 0 in one solution, which is the same one on every call.
+pub fn Solutions.is_zero_in_example(self, unknown: Int) -> Bool {
+  require 0 <= unknown < @point.size
+  claim result == (@example().numerators[unknown] == 0)
+
+  @point[unknown].is_zero()
+}
+
 // Returns true if an unknown has the same value in every solution.
 pub fn Solutions.determines(self, unknown: Int) -> Bool {
   require 0 <= unknown < @point.size

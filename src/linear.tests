@@ -46,3 +46,10 @@ test "equations made from hidden values give them back" (hidden: [i32; 4], rows:
 
   expect (known == 4) == (rank == 4)
 }
+
+test "an unknown that's determined is zero in the example only if its value is" {
+  var solutions = Solutions(3)
+  _ = solutions.add([2, 1, 0], 1)
+  _ = solutions.add([0, 1, 0], 0)
+  expect not solutions.is_zero_in_example(0) and solutions.is_zero_in_example(1)
+}

@@ -154,7 +154,7 @@ proof fn sums_add_up(multiples: Assignment, rows: [Row], target: [Int], x: [Int]
   }
 }
 
-proof fn only_one_term(a: [Int], b: [Int], at: Int, end: Int) {
+pub proof fn only_one_term(a: [Int], b: [Int], at: Int, end: Int) {
   require every i in 0..end { i == at or item(a, i) == 0 or item(b, i) == 0 }
   claim dot_before(a, b, end) == if at < end { item(a, at) * item(b, at) } else { 0 }
   decreases end

@@ -1,0 +1,148 @@
+// Why each kind of group is a conflict with no build to spare. None of this is compiled.
+part of conflicts
+
+// Whether the group has just the suspects before `end` whose multiple isn't 0, once each.
+spec fn has_needed(group: [Build], suspects: [Build], multiples: [Int], end: Int) -> Bool {
+  0 <= end <= min(suspects.size, multiples.size)
+    and group.size <= end
+    and are_distinct(group)
+    and (every at in 0..end { multiples[at] == 0 or group.has(suspects[at]) })
+    and every build in group {
+      any at in 0..end { multiples[at] != 0 and suspects[at] == build }
+    }
+}
+
+spec fn are_distinct(builds: [Build]) -> Bool {
+  every j in 0..builds.size {
+    every i in 0..j { builds[i] != builds[j] }
+  }
+}
+
+proof fn suspects_are_distinct(component_count: Int, suspects: [Build]) {
+  require is_contradiction(component_count, suspects)
+  claim are_distinct(suspects)
+
+  independent = suspects[..suspects.size - 1]
+  prove every j in 0..suspects.size {
+    every i in 0..j { suspects[i] != suspects[j] }
+  } by {
+    if j < independent.size {
+      prove is_open(component_count, independent.without(j), independent[j].flags)
+      prove independent.without(j)[i] == suspects[i]
+    } else {
+      prove every costs: Costs {
+        if fits(costs, component_count, independent) and suspects[i] == suspects[j] {
+          fits(costs, component_count, suspects)
+        }
+      }
+    }
+  }
+}
+
+proof fn needed_builds_conflict(
+  component_count: Int,
+  suspects: [Build],
+  multiples: Assignment,
+  needed: [Build],
+) {
+  require is_contradiction(component_count, suspects)
+  require is_dependency(multiples, component_count, suspects)
+
+  spec last = suspects.size - 1
+  spec group = needed + [suspects[last]]
+
+  require has_needed(needed, suspects, multiples.numerators, last)
+
+  claim is_minimal_conflict(component_count, group)
+
+  prove every a: Costs {
+    every b: Costs {
+      not (fits(a, component_count, group) and fits(b, component_count, suspects[..last]))
+    }
+  } by {
+    if fits(a, component_count, group) and fits(b, component_count, suspects[..last]) {
+      // They agree on each needed build, so they'd agree on the last.
+      difference = mix_costs(a, b.denominator, b, a.denominator, 1)
+      prove every at in 0..last {
+        multiples.numerators[at] == 0 or size_under(difference, suspects[at].flags) == 0
+      } by {
+        if multiples.numerators[at] != 0 {
+          prove group.has(suspects[at]) and suspects[..last][at] == suspects[at]
+        }
+      }
+
+      only_one_term(multiples.numerators, sizes_under(difference, suspects[..last]), -1, last)
+      prove size_under(difference, suspects[last].flags) == 0
+      prove group[needed.size] == suspects[last]
+      prove size_under(b, suspects[last].flags) == suspects[last].bytes * b.denominator
+      prove fits(b, component_count, suspects)
+    }
+  }
+
+  prove nothing_fits(component_count, group)
+  prove every spare in 0..group.size { something_fits(component_count, group.without(spare)) } by {
+    if spare == needed.size {
+      prove group.without(spare) == needed
+      builds.fewer_builds_fit(component_count, suspects[..last], needed)
+    } else {
+      prove every at in 0..last {
+        if multiples.numerators[at] != 0 and suspects[at] == needed[spare] {
+          something_fits(component_count, group.without(spare))
+        }
+      } by {
+        prove every build in group.without(spare) {
+          build == suspects[last] or suspects[..last].without(at).has(build)
+        } by {
+          prove build == suspects[last] or (needed.has(build) and build != suspects[at])
+        }
+
+        rest_fits(component_count, suspects, multiples, at, group.without(spare))
+      }
+    }
+  }
+}
+
+// A shift that singles out a needed build changes the last one's size too. So without that build,
+// the last is open.
+proof fn rest_fits(
+  component_count: Int,
+  suspects: [Build],
+  multiples: Assignment,
+  at: Int,
+  rest: [Build],
+) {
+  require is_contradiction(component_count, suspects)
+  require is_dependency(multiples, component_count, suspects)
+
+  spec last = suspects.size - 1
+
+  require 0 <= at < last, multiples.numerators[at] != 0
+
+  spec others = suspects[..last].without(at)
+
+  require every build in rest { build == suspects[last] or others.has(build) }
+
+  claim something_fits(component_count, rest)
+
+  prove is_open(component_count, others, suspects[at].flags)
+  prove every shift: Costs {
+    if singles_out(shift, component_count, others, suspects[at].flags) {
+      singles_out(shift, component_count, others, suspects[last].flags)
+    }
+  } by {
+    prove every i in 0..last { i == at or size_under(shift, suspects[i].flags) == 0 } by {
+      if i != at {
+        prove others[if i < at { i } else { i - 1 }] == suspects[i]
+      }
+    }
+
+    only_one_term(multiples.numerators, sizes_under(shift, suspects[..last]), at, last)
+
+    // Without this step the proof takes a long search.
+    prove size_under(shift, suspects[last].flags) * multiples.denominator
+      == multiples.numerators[at] * size_under(shift, suspects[at].flags)
+  }
+
+  builds.fewer_builds_fit(component_count, suspects[..last], others)
+  independence.open_build_fits(component_count, others, suspects[last], rest)
+}

@@ -7,6 +7,7 @@ import ./builds {
 }
 import ./flags { ComponentCount, Flags }
 import ./independence { is_open, mix_costs, singles_out }
+import ./squares { adds_flag, is_square, one_build_fits, square_is_minimal }
 import ./linear { Assignment, Solutions }
 import ./multiples {
   add_up, column, is_dependency, multiples_exist, only_one_term, sizes_add_up, sizes_under,
@@ -30,18 +31,33 @@ fn describe(group: [Build]) -> Text { group.map(build => "{build}").join(", ") }
 // Returns the conflict among builds that are known to have one.
 pub fn explain(component_count: ComponentCount, measured: [Build]) -> Conflict {
   proved require nothing_fits(component_count, measured)
+  proved require every build in measured { build.flags.is_within(component_count) }
+  claim never panics except ["deep recursion"]
   claim result.is_real(component_count, measured) and result.has_every_remeasured_set(measured)
 
   pairs = remeasured_pairs(measured)
-  if not pairs.is_empty() { return Conflict { groups: pairs } }
+  if not pairs.is_empty() {
+    prove every pair in pairs { is_minimal_conflict(component_count, pair) } by {
+      pair_is_minimal(component_count, pair)
+    }
+
+    return Conflict { groups: pairs }
+  }
 
   // Builds with few flags go first, since they tend to explain each other in small groups.
   simplest_first = measured.sorted_by(build => (build.flags.count(), build.flags.mask))
-  group = flag_with_two_costs(simplest_first) else first_dependency(component_count, simplest_first)
+  if flag_with_two_costs(simplest_first) is some(square) {
+    prove every flag in 0..128 {
+      if is_square(square, flag) { is_minimal_conflict(component_count, square) }
+    } by {
+      prove not is_remeasured(square[0], square[2]) and not is_remeasured(square[1], square[3])
+      square_is_minimal(component_count, square, flag)
+    }
 
-  // Those searches aren't proved to find a conflict, so the solver confirms it.
-  if solve(component_count, group) is :solved(_) { panic("the builds that were picked conflict") }
-  Conflict { groups: [group] }
+    return Conflict { groups: [square] }
+  }
+
+  Conflict { groups: [first_dependency(component_count, simplest_first)] }
 }
 
 // For each flag set that has several sizes, returns its first build and the first that differs.
@@ -79,18 +95,21 @@ fn remeasured_pairs(measured: [Build]) -> List<List<Build>> {
 // That's how two interacting components usually show, and no three flag sets can conflict.
 fn flag_with_two_costs(measured: [Build]) -> List<Build>? {
   claim if result is some(group) {
-    every build in group { measured.has(build) }
+    (any flag in 0..128 { is_square(group, flag) }) and every build in group { measured.has(build) }
   }
 
   by_flags = Map<Flags, Build>.of(measured, build => (build.flags, build))
   var first_pairs = Map<Int, (Build, Build)>()
   for on in measured {
-    invariant every _, pair in first_pairs { measured.has(pair.0) and measured.has(pair.1) }
+    invariant every flag, pair in first_pairs {
+      measured.has(pair.0) and measured.has(pair.1) and adds_flag(pair.0, pair.1, flag)
+    }
 
     for flag in on.flags.list() {
       off = by_flags.get(on.flags.without(flag)) else continue
       (first_off, first_on) = first_pairs.get_or_insert(flag, (off, on))
       if on.bytes - off.bytes != first_on.bytes - first_off.bytes {
+        prove is_square([first_off, first_on, off, on], flag)
         return [first_off, first_on, off, on]
       }
     }
@@ -149,10 +168,10 @@ fn solve_multiples(rows: [List<Int>], target: [Int]) -> Solutions {
   solutions
 }
 
-// Whether there's a group, and each is made of measured builds that no costs fit.
+// Whether there's a group, and each is a conflict among measured builds with none to spare.
 pub spec fn Conflict.is_real(self, component_count: Int, measured: [Build]) -> Bool {
   @groups.size > 0 and every group in @groups {
-    nothing_fits(component_count, group) and every build in group { measured.has(build) }
+    is_minimal_conflict(component_count, group) and every build in group { measured.has(build) }
   }
 }
 

@@ -146,3 +146,12 @@ proof fn rest_fits(
   builds.fewer_builds_fit(component_count, suspects[..last], others)
   independence.open_build_fits(component_count, others, suspects[last], rest)
 }
+
+proof fn pair_is_minimal(component_count: ComponentCount, pair: [Build]) {
+  require pair.size == 2, is_remeasured(pair[0], pair[1])
+  claim is_minimal_conflict(component_count, pair)
+
+  one_build_fits(component_count, pair[0])
+  one_build_fits(component_count, pair[1])
+  prove pair.without(0) == [pair[1]] and pair.without(1) == [pair[0]]
+}

@@ -61,6 +61,8 @@ pub fn Flags.without(self, flag: Int) -> Flags {
 
 // Returns the enabled flags, lowest first.
 pub fn Flags.list(self) -> List<Int> {
+  claim every flag: Int { result.has(flag) == @has(flag) }
+
   var flags = List<Int>()
   for flag in 0..@mask.bit_width() {
     if @has(flag) { flags.push(flag) }
@@ -93,4 +95,20 @@ pub spec fn UnknownFlag.is_lowest_in(self, flags: Flags, component_count: Compon
     and @flag >= component_count
     and flags.has(@flag)
     and every lower in component_count..@flag { not flags.has(lower) }
+}
+
+// A flag that's in just one of two different sets.
+pub spec fn differing_flag(a: Flags, b: Flags) -> Int {
+  opaque
+
+  require a != b
+  claim 0 <= result < 128 and a.has(result) != b.has(result)
+
+  proof same_flags_are_equal(a, b)
+
+  range_list(0, 128).first_where(flag => a.has(flag) != b.has(flag)) else 0
+}
+
+proof fn same_flags_are_equal(a: Flags, b: Flags) {
+  claim if every flag in 0..128 { a.has(flag) == b.has(flag) } { a == b }
 }

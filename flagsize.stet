@@ -49,6 +49,9 @@ pub fn fit(component_count: ComponentCount, measured: [Build]) -> Model
     fails UnknownFlag | Conflict {
   spec is_in_range = every build in measured { build.flags.is_within(component_count) }
 
+  // The recursion is in the library of big integers.
+  claim never panics except ["deep recursion"]
+  claim terminates
   claim (fails UnknownFlag(_)) == not is_in_range
   claim if fails UnknownFlag(unknown) {
     any at, build in measured {
@@ -81,6 +84,9 @@ pub fn fit(component_count: ComponentCount, measured: [Build]) -> Model
 
 // Says how big a build with just these flags is, or what to measure to find out.
 pub fn Model.size_of(self, enabled: Flags) -> Answer fails UnknownFlag {
+  // Reducing a fraction divides by the library's gcd, which isn't proved to be a factor.
+  claim never panics except [fraction.divide_exactly, "deep recursion"]
+  claim terminates
   claim succeeds == enabled.is_within(@component_count)
   claim if fails unknown { unknown.is_lowest_in(enabled, @component_count) }
   claim if succeeds {
@@ -132,6 +138,8 @@ pub fn Model.size_of(self, enabled: Flags) -> Answer fails UnknownFlag {
 // Returns the bytes that a flag adds to any build, or none if the measurements leave that open.
 // For the base cost, ask for the size of `Flags {}`.
 pub fn Model.cost_of(self, flag: Int) -> Fraction? fails UnknownFlag {
+  claim never panics except [fraction.divide_exactly, "deep recursion"]
+  claim terminates
   claim succeeds == (0 <= flag < @component_count)
   claim if fails unknown {
     unknown.flag == flag and unknown.component_count == @component_count

@@ -83,6 +83,8 @@ pub fn two_sizes_for_one_set_are_a_conflict(
   b: Build,
 ) {
   require measured.has(a), measured.has(b), a.flags == b.flags, a.bytes != b.bytes
+  claim never panics except ["deep recursion"]
+  claim terminates
   claim fails
   claim if every build in measured { build.flags.is_within(count) } {
     fails Conflict(conflict) and any group in conflict.groups {

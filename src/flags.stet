@@ -24,6 +24,7 @@ pub Flags is Shown {
 
 // Returns the set of these flags, which may be in any order and may repeat.
 pub fn Flags.of(flags: [Int]) -> Flags fails UnknownFlag {
+  claim never panics
   claim fails == flags.any(flag => flag < 0 or flag >= 128)
   claim if fails unknown { flags.has(unknown.flag) and not (0 <= unknown.flag < 128) }
   claim if succeeds {

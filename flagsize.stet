@@ -62,7 +62,9 @@ pub fn fit(component_count: ComponentCount, measured: [Build]) -> Model
 
   claim (fails Conflict(_)) == (is_in_range and nothing_fits(component_count, measured))
   claim if fails Conflict(conflict) {
-    conflict.is_real(component_count, measured) and conflict.has_every_remeasured_set(measured)
+    conflict.is_real(component_count, measured)
+      and conflict.has_every_remeasured_set(measured)
+      and conflict.is_preferred(component_count, measured)
   }
 
   claim if succeeds {

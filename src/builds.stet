@@ -32,7 +32,8 @@ pub fn solve(component_count: ComponentCount, builds: [Build]) -> Outcome {
       and every costs: Costs { solutions.has(costs) == fits(costs, component_count, builds) }
     :contradiction(suspects) => nothing_fits(component_count, builds)
       and is_contradiction(component_count, suspects)
-      and every build in suspects { builds.has(build) }
+      and (every build in suspects { builds.has(build) })
+      and any at in 0..builds.size { is_first_conflict(component_count, builds, at, suspects) }
   }
 
   var solutions = Solutions(component_count + 1), independent = List<Build>()
@@ -40,6 +41,7 @@ pub fn solve(component_count: ComponentCount, builds: [Build]) -> Outcome {
     invariant solutions.unknown_count() == component_count + 1
     invariant independent.size + solutions.freedom() == component_count + 1
     invariant are_independent(component_count, independent)
+    invariant every earlier in independent { builds[..at].has(earlier) }
     invariant every costs: Costs {
       solutions.has(costs) == fits(costs, component_count, builds[..at])
     }
@@ -56,6 +58,7 @@ pub fn solve(component_count: ComponentCount, builds: [Build]) -> Outcome {
       :redundant => {}
       :contradicted => {
         prove (independent + [build])[..independent.size] == independent
+        prove is_first_conflict(component_count, builds, at, independent + [build])
         return :contradiction(independent + [build])
       }
     }
@@ -113,6 +116,18 @@ pub spec fn is_contradiction(component_count: Int, suspects: [Build]) -> Bool {
     and are_independent(component_count, suspects[..suspects.size - 1])
     and something_fits(component_count, suspects[..suspects.size - 1])
     and nothing_fits(component_count, suspects)
+}
+
+// Whether the builds before `at` have no conflict, and the group has none of those after it.
+pub spec fn is_first_conflict(
+  component_count: Int,
+  builds: [Build],
+  at: Int,
+  group: [Build],
+) -> Bool {
+  0 <= at < builds.size
+    and something_fits(component_count, builds[..at])
+    and every build in group { builds[..at + 1].has(build) }
 }
 
 pub spec fn same_size(a: Costs, b: Costs, flags: Flags) -> Bool {

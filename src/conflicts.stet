@@ -2,8 +2,8 @@
 part conflicts_proofs
 
 import ./builds {
-  Build, Costs, fits, is_contradiction, is_minimal_conflict, nothing_fits, size_under, solve,
-  something_fits, weights_of,
+  Build, Costs, fits, is_contradiction, is_first_conflict, is_minimal_conflict, nothing_fits,
+  size_under, solve, something_fits, weights_of,
 }
 import ./flags { ComponentCount, Flags }
 import ./independence { is_open, mix_costs, singles_out }
@@ -34,6 +34,7 @@ pub fn explain(component_count: ComponentCount, measured: [Build]) -> Conflict {
   proved require every build in measured { build.flags.is_within(component_count) }
   claim never panics except ["deep recursion"]
   claim result.is_real(component_count, measured) and result.has_every_remeasured_set(measured)
+  claim result.is_preferred(component_count, measured)
 
   pairs = remeasured_pairs(measured)
   if not pairs.is_empty() {
@@ -57,12 +58,18 @@ pub fn explain(component_count: ComponentCount, measured: [Build]) -> Conflict {
     return Conflict { groups: [square] }
   }
 
-  Conflict { groups: [first_dependency(component_count, simplest_first)] }
+  group = first_dependency(component_count, simplest_first)
+  proof simpler_builds_fit(component_count, measured, simplest_first, group)
+  Conflict { groups: [group] }
 }
 
 // For each flag set that has several sizes, returns its first build and the first that differs.
 fn remeasured_pairs(measured: [Build]) -> List<List<Build>> {
-  claim every pair in result { is_remeasured_pair(pair, measured) }
+  claim every pair in result {
+    is_remeasured_pair(pair, measured) and is_first_pair(pair, measured)
+  }
+
+  claim result.all_distinct(pair => pair.first()?.flags)
   claim every a in measured {
     every b in measured {
       if is_remeasured(a, b) {
@@ -78,6 +85,12 @@ fn remeasured_pairs(measured: [Build]) -> List<List<Build>> {
       is_remeasured_pair(pair, measured) and pair[0].flags == flags
     }
 
+    invariant every flags, first in firsts {
+      measured.first_where(other => other.flags == flags) == first
+    }
+
+    invariant every seen in measured[..at] { firsts.has(seen.flags) }
+    invariant every _, pair in pairs { is_first_pair(pair, measured) }
     invariant every seen in measured[..at] {
       pairs.has(seen.flags) or firsts.get(seen.flags) == seen
     }
@@ -94,18 +107,33 @@ fn remeasured_pairs(measured: [Build]) -> List<List<Build>> {
 // Looks for two pairs of builds that each differ by just the same flag, and disagree on its cost.
 // That's how two interacting components usually show, and no three flag sets can conflict.
 fn flag_with_two_costs(measured: [Build]) -> List<Build>? {
+  proved require not has_remeasured_set(measured)
+  claim if result is none { not has_square(measured) }
   claim if result is some(group) {
     (any flag in 0..128 { is_square(group, flag) }) and every build in group { measured.has(build) }
   }
 
   by_flags = Map<Flags, Build>.of(measured, build => (build.flags, build))
   var first_pairs = Map<Int, (Build, Build)>()
-  for on in measured {
+  for at, on in measured {
     invariant every flag, pair in first_pairs {
       measured.has(pair.0) and measured.has(pair.1) and adds_flag(pair.0, pair.1, flag)
     }
 
-    for flag in on.flags.list() {
+    invariant every seen in measured[..at] {
+      every flag in 0..128 { agrees_with_first(first_pairs, measured, seen, flag) }
+    }
+
+    enabled = on.flags.list()
+    for done, flag in enabled {
+      invariant every seen in measured[..at] {
+        every other in 0..128 { agrees_with_first(first_pairs, measured, seen, other) }
+      }
+
+      invariant every other in enabled[..done] {
+        agrees_with_first(first_pairs, measured, on, other)
+      }
+
       off = by_flags.get(on.flags.without(flag)) else continue
       (first_off, first_on) = first_pairs.get_or_insert(flag, (off, on))
       if on.bytes - off.bytes != first_on.bytes - first_off.bytes {
@@ -127,6 +155,7 @@ fn first_dependency(component_count: ComponentCount, measured: [Build]) -> List<
   claim never panics except ["deep recursion"]
   claim every build in result { measured.has(build) }
   claim is_minimal_conflict(component_count, result)
+  claim any at in 0..measured.size { is_first_conflict(component_count, measured, at, result) }
 
   :contradiction(suspects) = solve(component_count, measured) else panic("the builds conflict")
   rows = suspects.map(build => weights_of(build.flags, component_count))
@@ -144,6 +173,12 @@ fn first_dependency(component_count: ComponentCount, measured: [Build]) -> List<
   }
 
   proof needed_builds_conflict(component_count, suspects, multiples.example(), group)
+  prove every at in 0..measured.size {
+    if is_first_conflict(component_count, measured, at, suspects) {
+      is_first_conflict(component_count, measured, at, group + [suspects[last]])
+    }
+  }
+
   group + [suspects[last]]
 }
 
@@ -186,6 +221,49 @@ pub spec fn Conflict.has_every_remeasured_set(self, measured: [Build]) -> Bool {
       }
     }
   }
+}
+
+// Whether the groups are of the first kind that the builds have. The kinds are pairs with the same
+// flags, then four builds that give a flag two costs, and then a group of builds with few flags.
+pub spec fn Conflict.is_preferred(self, component_count: Int, measured: [Build]) -> Bool {
+  if has_remeasured_set(measured) {
+    return @groups.all_distinct(group => group.first()?.flags)
+      and every group in @groups { is_first_pair(group, measured) }
+  }
+
+  @groups.size == 1
+    and if has_square(measured) {
+      any flag in 0..128 { is_square(@groups[0], flag) }
+    } else {
+      every build in @groups[0] {
+        something_fits(component_count, simpler_than(build, measured))
+      }
+    }
+}
+
+spec fn has_remeasured_set(measured: [Build]) -> Bool {
+  any a in measured {
+    any b in measured { is_remeasured(a, b) }
+  }
+}
+
+// Whether these are a flag set's first measurement, and the first that differs from it.
+spec fn is_first_pair(pair: [Build], measured: [Build]) -> Bool {
+  pair.size == 2
+    and measured.first_where(build => build.flags == pair[0].flags) == pair[0]
+    and measured.first_where(build => is_remeasured(pair[0], build)) == pair[1]
+}
+
+spec data Square { builds: List<Build>, flag: Int }
+
+spec fn has_square(measured: [Build]) -> Bool {
+  any square: Square {
+    is_square(square.builds, square.flag) and every build in square.builds { measured.has(build) }
+  }
+}
+
+spec fn simpler_than(build: Build, measured: [Build]) -> [Build] {
+  measured.filter(other => other.flags.count() < build.flags.count())
 }
 
 spec fn is_remeasured(a: Build, b: Build) -> Bool { a.flags == b.flags and a.bytes != b.bytes }

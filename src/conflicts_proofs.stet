@@ -155,3 +155,43 @@ proof fn pair_is_minimal(component_count: ComponentCount, pair: [Build]) {
   one_build_fits(component_count, pair[1])
   prove pair.without(0) == [pair[1]] and pair.without(1) == [pair[0]]
 }
+
+// Whether each build that lacks just this flag of `on` gives it the cost that its first pair does.
+spec fn agrees_with_first(
+  first_pairs: Map<Int, (Build, Build)>,
+  measured: [Build],
+  on: Build,
+  flag: Int,
+) -> Bool {
+  every off in measured {
+    if adds_flag(off, on, flag) {
+      first_pairs.get(flag) is some(first) and first.1.bytes - first.0.bytes == on.bytes - off.bytes
+    }
+  }
+}
+
+proof fn simpler_builds_fit(
+  component_count: Int,
+  measured: [Build],
+  sorted: [Build],
+  group: [Build],
+) {
+  require every build in measured { sorted.has(build) }
+  require every j in 0..sorted.size {
+    every i in 0..j { sorted[i].flags.count() <= sorted[j].flags.count() }
+  }
+
+  require any at in 0..sorted.size { is_first_conflict(component_count, sorted, at, group) }
+  claim every build in group {
+    something_fits(component_count, simpler_than(build, measured))
+  } by {
+    prove every at in 0..sorted.size {
+      if is_first_conflict(component_count, sorted, at, group) {
+        something_fits(component_count, simpler_than(build, measured))
+      }
+    } by {
+      prove build.flags.count() <= sorted[at].flags.count()
+      builds.fewer_builds_fit(component_count, sorted[..at], simpler_than(build, measured))
+    }
+  }
+}

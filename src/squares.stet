@@ -8,7 +8,7 @@ import ./linear { item }
 
 // Whether `on` has just the flags of `off`, and this one besides.
 pub spec fn adds_flag(off: Build, on: Build, flag: Int) -> Bool {
-  on.flags.has(flag) and off.flags == on.flags.without(flag)
+  0 <= flag < 128 and on.flags.has(flag) and off.flags == on.flags.without(flag)
 }
 
 // Whether these are two pairs of builds that differ by just this flag, and disagree on its cost.

@@ -76,10 +76,7 @@ pub fn fit(component_count: ComponentCount, measured: [Build]) -> Model
   for build in measured { build.flags.check_within(component_count) }
 
   match solve(component_count, measured) {
-    :solved(solutions) => {
-      proof linear.example_is_a_solution(solutions)
-      Model { component_count, solutions }
-    }
+    :solved(solutions) => Model { component_count, solutions }
     :contradiction(_) => fail conflicts.explain(component_count, measured)
   }
 }

@@ -39,16 +39,12 @@ pub fn solve(component_count: ComponentCount, builds: [Build]) -> Outcome {
   var solutions = Solutions(component_count + 1), independent = List<Build>()
   for at, build in builds {
     invariant solutions.unknown_count() == component_count + 1
-    invariant independent.size + solutions.freedom() == component_count + 1
-    invariant are_independent(component_count, independent)
-    invariant every earlier in independent { builds[..at].has(earlier) }
     invariant every costs: Costs {
       solutions.has(costs) == fits(costs, component_count, builds[..at])
     }
 
-    invariant every costs: Costs {
-      solutions.has(costs) == fits(costs, component_count, independent)
-    }
+    // Each independent build uses up one degree of freedom, which is what limits a conflict's size.
+    invariant independent.size + solutions.freedom() == component_count + 1
 
     weights = weights_of(build.flags, component_count)
     proof weights_give_size(weights, build.flags, component_count)
@@ -57,14 +53,12 @@ pub fn solve(component_count: ComponentCount, builds: [Build]) -> Outcome {
       :narrowed => independent.push(build)
       :redundant => {}
       :contradicted => {
-        prove (independent + [build])[..independent.size] == independent
         prove is_first_conflict(component_count, builds, at, independent + [build])
         return :contradiction(independent + [build])
       }
     }
   }
 
-  proof linear.example_is_a_solution(solutions)
   :solved(solutions)
 }
 

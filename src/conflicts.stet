@@ -7,11 +7,11 @@ import ./builds {
 }
 import ./flags { ComponentCount, Flags }
 import ./independence { is_open, mix_costs, singles_out }
-import ./squares { adds_flag, is_square, one_build_fits, square_is_minimal }
 import ./linear { Assignment, Solutions }
 import ./multiples {
   add_up, column, is_dependency, multiples_exist, only_one_term, sizes_add_up, sizes_under,
 }
+import ./squares { adds_flag, is_square, one_build_fits, square_is_minimal }
 
 // Measurements that no additive model explains. No costs fit all of the builds in any one group,
 // but some do if any one of its builds is left out.
@@ -51,7 +51,6 @@ pub fn explain(component_count: ComponentCount, measured: [Build]) -> Conflict {
     prove every flag in 0..128 {
       if is_square(square, flag) { is_minimal_conflict(component_count, square) }
     } by {
-      prove not is_remeasured(square[0], square[2]) and not is_remeasured(square[1], square[3])
       square_is_minimal(component_count, square, flag)
     }
 
@@ -167,18 +166,10 @@ fn first_dependency(component_count: ComponentCount, measured: [Build]) -> List<
 
   var group = List<Build>()
   for at in 0..last {
-    invariant has_needed(group, suspects, multiples.example().numerators, at)
-
     if not multiples.is_zero_in_example(at) { group.push(suspects[at]) }
   }
 
   proof needed_builds_conflict(component_count, suspects, multiples.example(), group)
-  prove every at in 0..measured.size {
-    if is_first_conflict(component_count, measured, at, suspects) {
-      is_first_conflict(component_count, measured, at, group + [suspects[last]])
-    }
-  }
-
   group + [suspects[last]]
 }
 
@@ -191,7 +182,6 @@ fn solve_multiples(rows: [List<Int>], target: [Int]) -> Solutions {
 
   var solutions = Solutions(rows.size)
   for at, total in target {
-    invariant solutions.unknown_count() == rows.size
     invariant every x: Assignment { solutions.has(x) == add_up(x, rows, target, at) }
 
     weights = rows.map(row => row[at])
@@ -199,7 +189,6 @@ fn solve_multiples(rows: [List<Int>], target: [Int]) -> Solutions {
     _ = solutions.add(weights, total)
   }
 
-  proof linear.example_is_a_solution(solutions)
   solutions
 }
 

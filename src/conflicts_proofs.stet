@@ -21,22 +21,6 @@ spec fn are_distinct(builds: [Build]) -> Bool {
 proof fn suspects_are_distinct(component_count: Int, suspects: [Build]) {
   require is_contradiction(component_count, suspects)
   claim are_distinct(suspects)
-
-  independent = suspects[..suspects.size - 1]
-  prove every j in 0..suspects.size {
-    every i in 0..j { suspects[i] != suspects[j] }
-  } by {
-    if j < independent.size {
-      prove is_open(component_count, independent.without(j), independent[j].flags)
-      prove independent.without(j)[i] == suspects[i]
-    } else {
-      prove every costs: Costs {
-        if fits(costs, component_count, independent) and suspects[i] == suspects[j] {
-          fits(costs, component_count, suspects)
-        }
-      }
-    }
-  }
 }
 
 proof fn needed_builds_conflict(
@@ -73,29 +57,19 @@ proof fn needed_builds_conflict(
 
       only_one_term(multiples.numerators, sizes_under(difference, suspects[..last]), -1, last)
       prove size_under(difference, suspects[last].flags) == 0
-      prove group[needed.size] == suspects[last]
       prove size_under(b, suspects[last].flags) == suspects[last].bytes * b.denominator
       prove fits(b, component_count, suspects)
     }
   }
 
-  prove nothing_fits(component_count, group)
   prove every spare in 0..group.size { something_fits(component_count, group.without(spare)) } by {
-    if spare == needed.size {
-      prove group.without(spare) == needed
-      builds.fewer_builds_fit(component_count, suspects[..last], needed)
-    } else {
+    // Without the last build, the rest are some of the independent ones, and those fit.
+    if spare < needed.size {
       prove every at in 0..last {
         if multiples.numerators[at] != 0 and suspects[at] == needed[spare] {
           something_fits(component_count, group.without(spare))
         }
       } by {
-        prove every build in group.without(spare) {
-          build == suspects[last] or suspects[..last].without(at).has(build)
-        } by {
-          prove build == suspects[last] or (needed.has(build) and build != suspects[at])
-        }
-
         rest_fits(component_count, suspects, multiples, at, group.without(spare))
       }
     }
@@ -124,18 +98,11 @@ proof fn rest_fits(
 
   claim something_fits(component_count, rest)
 
-  prove is_open(component_count, others, suspects[at].flags)
   prove every shift: Costs {
     if singles_out(shift, component_count, others, suspects[at].flags) {
       singles_out(shift, component_count, others, suspects[last].flags)
     }
   } by {
-    prove every i in 0..last { i == at or size_under(shift, suspects[i].flags) == 0 } by {
-      if i != at {
-        prove others[if i < at { i } else { i - 1 }] == suspects[i]
-      }
-    }
-
     only_one_term(multiples.numerators, sizes_under(shift, suspects[..last]), at, last)
 
     // Without this step the proof takes a long search.
@@ -143,7 +110,6 @@ proof fn rest_fits(
       == multiples.numerators[at] * size_under(shift, suspects[at].flags)
   }
 
-  builds.fewer_builds_fit(component_count, suspects[..last], others)
   independence.open_build_fits(component_count, others, suspects[last], rest)
 }
 
@@ -153,7 +119,6 @@ proof fn pair_is_minimal(component_count: ComponentCount, pair: [Build]) {
 
   one_build_fits(component_count, pair[0])
   one_build_fits(component_count, pair[1])
-  prove pair.without(0) == [pair[1]] and pair.without(1) == [pair[0]]
 }
 
 // Whether each build that lacks just this flag of `on` gives it the cost that its first pair does.

@@ -87,10 +87,7 @@ proof fn expands_twice(above: [Row], a: Row, b: [Int], columns: [Row], end: Int)
     == double_expansion(above, a, b, columns, columns.size, end)
   decreases end
 
-  if end > 0 {
-    prove (above + [a])[..above.size] == above
-    expands_twice(above, a, b, columns, end - 1)
-  }
+  if end > 0 { expands_twice(above, a, b, columns, end - 1) }
 }
 
 proof fn one_more_column(above: [Row], a: [Int], b: [Int], columns: [Row], at: Int, end: Int) {
@@ -103,8 +100,6 @@ proof fn one_more_column(above: [Row], a: [Int], b: [Int], columns: [Row], at: I
   if end > 0 {
     one_more_column(above, a, b, columns, at, end - 1)
     prove columns.without(end - 1).without(at - 1) == columns.without(at).without(end - 1)
-    prove columns.without(end - 1)[at - 1] == columns[at]
-    prove columns.without(at)[end - 1] == columns[end - 1]
   }
 }
 
@@ -127,12 +122,12 @@ proof fn repeated_row_gives_zero(above: [Row], columns: [Row]) {
   decreases above.size
 
   (first, rest, last) = (above[0], above[..above.size - 1], above[above.size - 1])
-  prove rest + [last] == above
+
+  // Swapping the last two rows only changes the sign, and moves the repeat closer to the first.
   expands_twice(rest, last, first, columns, columns.size)
   expands_twice(rest, first, last, columns, columns.size)
   swap_negates(rest, first, last, columns, columns.size)
   if rest.size > 0 {
-    prove (rest + [first])[..rest.size] == rest
     prove every at in 0..columns.size { determinant(rest + [first], columns.without(at)) == 0 } by {
       repeated_row_gives_zero(rest, columns.without(at))
     }
@@ -194,12 +189,6 @@ proof fn reducing_scales(
       columns.size,
     )
     repeated_row_gives_zero(old_above, columns)
-    prove expansion(old_above, news[last], columns, columns.size) * divisor
-      == determinant([pivot] + olds, columns) * slope
-    prove determinant([pivot] + news, columns)
-      == expansion(new_above, news[last], columns, columns.size)
-    prove divisor.power(news.size) == divisor.power(last) * divisor
-    prove slope.power(news.size) == slope.power(last) * slope
   }
 }
 
@@ -212,7 +201,6 @@ proof fn border_multiplies(rows: [Row], columns: [Row], pivot: Row, weights: Row
 
   if rows.size > 0 {
     last = rows.size - 1
-    prove ([pivot] + rows)[..rows.size] == [pivot] + rows[..last]
     prove every at in 0..columns.size {
       determinant([pivot] + rows[..last], [weights] + columns.without(at))
         == determinant(rows[..last], columns.without(at)) * dot(weights, pivot)
@@ -221,8 +209,6 @@ proof fn border_multiplies(rows: [Row], columns: [Row], pivot: Row, weights: Row
     }
 
     border_multiplies_expansion(rows[..last], rows[last], columns, pivot, weights, columns.size)
-  } else {
-    prove determinant([pivot] + rows, [weights] + columns) == expansion([], pivot, [weights], 1)
   }
 }
 
@@ -288,10 +274,6 @@ pub proof fn two_by_two(a: Row, b: Row, left: Row, right: Row) {
   claim determinant([a, b], [left, right])
     == dot(left, a) * dot(right, b) - dot(right, a) * dot(left, b)
 
-  columns: [Row] = [left, right]
-  prove columns.without(0) == [right] and columns.without(1) == [left]
   prove determinant([a], [left]) == expansion([], a, [left], 1) == dot(left, a)
   prove determinant([a], [right]) == expansion([], a, [right], 1) == dot(right, a)
-  prove determinant([a, b], columns) == expansion([a], b, columns, 2)
-  prove expansion([a], b, columns, 1) == dot(left, b) * dot(right, a)
 }

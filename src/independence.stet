@@ -107,12 +107,7 @@ pub proof fn open_build_is_independent(component_count: Int, builds: [Build], ne
   prove every at in 0..longer.size {
     is_open(component_count, longer.without(at), longer[at].flags)
   } by {
-    if at < builds.size {
-      stays_open(component_count, builds, new, at)
-      prove longer.without(at) == builds.without(at) + [new]
-    } else {
-      prove longer.without(at) == builds
-    }
+    if at < builds.size { stays_open(component_count, builds, new, at) }
   }
 }
 

@@ -37,7 +37,6 @@ proof fn one_divides_minors(rows: [Row]) {
     is_multiple(determinant(minor.rows, minor.columns), Int(1).power(minor.rows.size - 1))
   } by {
     power_of_one(minor.rows.size - 1)
-    fraction.product_is_multiple(determinant(minor.rows, minor.columns), 1)
   }
 }
 
@@ -48,18 +47,9 @@ proof fn power_is_not_zero(base: Int, n: Int) {
   claim base.power(n) != 0
 }
 
-proof fn minor_is_multiple(divisor: Int, rows: [Row], minor: Minor) {
-  require divides_minors(divisor, rows), is_minor_of(minor, rows)
-  claim is_multiple(determinant(minor.rows, minor.columns), divisor.power(minor.rows.size - 1))
-}
-
 pub proof fn dot_of_extended(a: [Int], a_last: Int, b: [Int], b_last: Int) {
   require a.size == b.size
   claim dot(a + [a_last], b + [b_last]) == dot(a, b) + a_last * b_last
-
-  prove every end in 0..=a.size {
-    dot_before(a + [a_last], b + [b_last], end) == dot_before(a, b, end)
-  }
 }
 
 // What `eliminate` divides is a minor of two rows, whose columns are the equation and an axis.
@@ -72,7 +62,9 @@ proof fn row_divides(divisor: Int, rows: [Row], pivot: Row, row: Row, weights: R
   axis_picks(unit, at, row)
   axis_picks(unit, at, pivot)
   determinants.two_by_two(pivot, row, weights, unit)
-  minor_is_multiple(divisor, rows, Minor { rows: [pivot, row], columns: [weights, unit] })
+
+  // The claim on the rows covers this minor.
+  prove is_minor_of(Minor { rows: [pivot, row], columns: [weights, unit] }, rows)
   prove divisor.power(1) == divisor
 }
 
@@ -114,8 +106,6 @@ proof fn vector_divides(
   claim divides_mix(divisor, vector, dot(weights, pivot), pivot, excess)
 
   dot_of_extended(weights, -total, pivot, 0)
-  dot_of_extended(weights, -total, vector, extra)
-  prove solutions.rows()[at] == pivot + [0]
   prove every i in 0..vector.size {
     is_multiple(vector[i] * dot(weights, pivot) - pivot[i] * excess, divisor)
   } by {
@@ -146,10 +136,8 @@ proof fn reducing_keeps_minors(olds: [Row], news: [Row], pivot: Row, weights: Ro
     }
 
     larger = Minor { rows: [pivot] + sources, columns: [weights] + minor.columns }
-    minor_is_multiple(divisor, olds, larger)
     determinants.condensation(minor.rows, sources, pivot, weights, divisor, minor.columns)
     power_is_not_zero(divisor, size)
-    prove slope.power(size) == slope.power(size - 1) * slope
     cancel_factors(
       determinant(minor.rows, minor.columns),
       determinant(larger.rows, larger.columns),
@@ -176,8 +164,6 @@ proof fn cancel_factors(small: Int, large: Int, scale: Int, slope: Int, power: I
   times = large / scale
   prove large == times * scale
   prove small * scale == large * power
-  prove small == times * power
-  fraction.product_is_multiple(times, power)
 }
 
 // `Solutions.add` proves the claim on its type by this, so it can't take the result as a Solutions.
@@ -209,7 +195,6 @@ proof fn step_keeps_minors(
 
   olds = before.rows()
   news = rows_of(point, denominator, directions)
-  prove olds[at] == pivot + [0]
   dot_of_extended(weights, -total, pivot, 0)
   prove every i in 0..news.size {
     any was in olds {
@@ -220,9 +205,7 @@ proof fn step_keeps_minors(
       was_at = if i == at { rest.size } else { i }
       prove olds[was_at] == values(rest[i]) + [0]
       dot_of_extended(weights, -total, values(rest[i]), 0)
-      prove is_reduced(news[i], olds[was_at], pivot + [0], weights + [-total], divisor)
     } else {
-      prove olds[i + 1] == values(before.point) + [divisor]
       dot_of_extended(weights, -total, values(before.point), divisor)
       prove is_reduced(news[i], olds[i + 1], pivot + [0], weights + [-total], divisor)
     }

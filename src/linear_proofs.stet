@@ -354,7 +354,6 @@ proof fn step_loses_nothing(
 
   solution_agrees(before, g, x)
   dot_of_mixed_weights(f, slope, weights, share, x.numerators)
-  dot_of_mixed_weights(f, slope, weights, share, values(before.point))
   step_moves_point(before, after, at, weights, total, f)
   prove x.sum(f) * slope * before.denominator.value()
     == dot(f, values(after.point)) * x.denominator * before.denominator.value()

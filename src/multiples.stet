@@ -34,10 +34,8 @@ proof fn inseparable_rows_add_up(rows: [Row], target: Row) {
     prove add_up(Assignment { numerators: [], denominator: 1 }, rows, target, target.size)
   } else {
     (rest, last) = (rows[..rows.size - 1], rows[rows.size - 1])
-    prove rows == rest + [last]
     if every x: Assignment { not separates(x, rest, target) } {
       inseparable_rows_add_up(rest, target)
-      prove mix(target, 1, last, 0) == target
       add_last_row(rest, last, target, 1, 0)
     } else {
       prove every x: Assignment {
@@ -45,7 +43,6 @@ proof fn inseparable_rows_add_up(rows: [Row], target: Row) {
           any multiples: Assignment { add_up(multiples, rows, target, target.size) }
         }
       } by {
-        prove x.sum(last) != 0
         reduced = mix(target, x.sum(last), last, x.sum(target))
         prove every y: Assignment { not separates(y, rest, reduced) } by {
           stays_inseparable(rest, last, target, x, y)
@@ -113,7 +110,6 @@ proof fn add_last_row(rest: [Row], last: Row, target: Row, scale: Int, share: In
       multiples.satisfies(column(rest + [last], at), target[at])
     } by {
       prove column(rest + [last], at) == column(rest, at) + [last[at]]
-      prove fewer.satisfies(column(rest, at), target[at] * scale - last[at] * share)
       linear.dot_of_extended(
         column(rest, at),
         last[at],
@@ -121,8 +117,6 @@ proof fn add_last_row(rest: [Row], last: Row, target: Row, scale: Int, share: In
         share * fewer.denominator,
       )
     }
-
-    prove add_up(multiples, rest + [last], target, target.size)
   }
 }
 
@@ -185,8 +179,6 @@ pub proof fn multiples_exist(component_count: ComponentCount, suspects: [Build],
       prove every at in 0..rows.size { x.sum(rows[at]) == size_under(x, suspects[at].flags) } by {
         builds.weights_give_size(rows[at], suspects[at].flags, component_count)
       }
-
-      prove not singles_out(x, component_count, suspects[..last], suspects[last].flags)
     }
   }
 

@@ -25,13 +25,13 @@ pub proof fn square_is_minimal(component_count: Int, group: [Build], flag: Int) 
   claim is_minimal_conflict(component_count, group)
 
   prove every costs: Costs { not fits(costs, component_count, group) } by {
+    // Any costs give both pairs the same difference.
     flag_adds_its_cost(costs, group[0], group[1], flag, component_count)
     flag_adds_its_cost(costs, group[2], group[3], flag, component_count)
   }
 
   // Another flag tells the two pairs apart.
   other = flags.differing_flag(group[1].flags, group[3].flags)
-  prove 0 <= flag < component_count and 0 <= other < component_count and other != flag
   three_fit(component_count, group[2], group[3], group[1], flag, other, group.without(0))
   three_fit(component_count, group[2], group[3], group[0], flag, other, group.without(1))
   three_fit(component_count, group[0], group[1], group[3], flag, other, group.without(2))
@@ -64,6 +64,8 @@ proof fn three_fit(
   claim something_fits(component_count, three)
 
   one_build_fits(component_count, off)
+
+  // Each of the other two is left open by those before it, so it can have any size.
   flag_leaves_open(component_count, [off], on.flags, flag)
   open_build_fits(component_count, [off], on, [off, on])
   flag_leaves_open(component_count, [off, on], third.flags, other)

@@ -32,17 +32,22 @@ Each of them fails with `UnknownFlag` for a flag that's out of range. A `Conflic
 With 128 components, fitting 129 dense builds takes about 0.1 s, and 100,000 take 0.4 s. Explaining a conflict among those takes under a second, and a question takes some microseconds. bench/main.stet times these.
 
 ## What's proved
-A cost assignment here may use any fractions, positive or negative. The claims are in flagsize.stet and proved.stet, and cover the calls that return.
+A cost assignment here may use any fractions, positive or negative. The claims are in flagsize.stet and proved.stet.
+- `fit` always ends and never panics. It reports a conflict exactly when its flags are in range and no cost assignment fits.
 - A reported size, or a flag's reported cost, is the one given by every cost assignment that fits all the measurements.
-- A size is refused only if two such assignments disagree on it. They also leave the named build open, and once that's measured, a model that fits no longer refuses the question.
+- A size is refused only if two such assignments disagree on it. They also leave the named build open, and once that's measured, a model that fits no longer refuses the question. The named build has just those flags of the question whose own costs are open.
 - A flag set that was measured gets its measured size from any model that's fitted.
-- `fit` reports a conflict exactly when its flags are in range and no cost assignment fits. The conflict is made of builds that you gave it, and has a pair for every flag set that was measured with different sizes.
-- A flag outside the component count is rejected, and no other flag is.
+- Each group of a conflict is made of builds that you gave, at most the component count plus two. No costs fit the group, and some do if any one of its builds is left out.
+- If any flag sets were measured with different sizes, the conflict is one pair for each: its first measurement, and the first that differs. Otherwise there's one group. If a flag has two costs, it's four builds that show one. If none has, there's no conflict among the builds that have fewer flags than the group's fullest.
+- A flag outside the component count is rejected, and no other flag is. The one that's named is the lowest, in the question or in the first build that has any.
 
-## What's checked on every call
-These panic rather than give a wrong answer, and no input is known to make them.
-- A conflict's group, unless it's such a pair, is solved again to confirm that it conflicts.
-- Each division in the elimination leaves no remainder.
+## Where the proofs stop
+- `size_of` and `cost_of` always end, and are proved not to panic but for one check, which runs on every answer: that the greatest common divisor by which it's reduced leaves no remainder. That comes from Stet's big integers, where it's only tested. A wrong one could cause a panic, but never a wrong value.
+- No proof covers running out of memory, or of stack in the big integers' recursion, or says how long a call takes.
 
 ## What's only tested
-That no call panics, that a conflict has no build to spare, that the named build leaves out every flag whose cost is known, that fractions are in lowest terms, that flag n is bit n of a mask, and the wording of messages. The tests compare the package with plain rank tests for up to six components, and with hidden costs for 128.
+- That fractions are in lowest terms, that flag n is bit n of a mask, and the wording of messages.
+- That `Flags.count` is the number of flags in a set. The proof about builds with fewer flags uses that count.
+- That if there are several ways to show a flag with two costs, builds with few flags are preferred.
+
+The tests compare the package with plain rank tests, for answers with up to six components and for conflicts with up to twelve. With 128, they use hidden costs and planted conflicts.

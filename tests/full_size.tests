@@ -104,3 +104,17 @@ test "a set that was measured twice is found among dense builds that also confli
   expect fit(128, builds + [again]) fails Conflict(conflict)
     and conflict.groups == [[builds[150], again]]
 }
+
+// Each flag is measured alone, and a large edition with and without a bundle of two more flags. One
+// of those shares code with one of the edition's.
+test "an interaction between an edition and a bundle is shown in a few builds" {
+  set_time_limit(120s)
+  singles = List.filled_by(128, flag => Build { flags: Flags.of([flag]), bytes: 1010 })
+  base = Build { flags: Flags {}, bytes: 1000 }
+  edition = Build { flags: Flags.of(List.filled_by(126, flag => flag)), bytes: 2260 }
+  bundled = Build { flags: Flags.of(List.filled_by(128, flag => flag)), bytes: 2273 }
+
+  expect fit(128, singles + [base, edition, bundled]) fails Conflict(conflict)
+    and conflict.groups[0].size == 5
+    and conflict.groups == [[base, singles[126], singles[127], edition, bundled]]
+}

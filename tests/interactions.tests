@@ -1,0 +1,69 @@
+// Hides a small conflict between two interacting components among builds that make larger ones.
+import flagsize { Build, Conflict, Flags, fit }
+import random
+
+const count = 32
+
+// The product's sizes are additive, except that flags 0 and 1 share some code.
+fn measure(flags: Flags, costs: [Int]) -> Build {
+  saving = if flags.has(0) and flags.has(1) { 7 } else { 0 }
+  Build { flags, bytes: 1000 + flags.list().sum(flag => costs[flag]) - saving }
+}
+
+fn switched(flags: Flags, switches: [Int]) -> Flags {
+  Flags { mask: flags.mask.bit_xor(Flags.of(switches).mask) }
+}
+
+// Returns an edition that has the flags below `fixed` as `like` does, and is far from the others.
+fn new_edition(edit rng: random.Rng, like: Flags, fixed: Int, others: [Flags]) -> Flags {
+  loop {
+    switches =
+      List.filled_by(count, flag => flag).filter(flag => flag >= fixed and rng.below(2) == 0)
+    edition = switched(like, switches)
+    if others.all(other => other.mask.bit_xor(edition.mask).count_ones() > 8) { return edition }
+  }
+}
+
+// How the cost of a change was measured where the two components don't meet.
+type Plan = all_at_once | each_flag_of_the_change | each_flag_there_is
+
+test "an interaction that builds nearly alike show is reported in as few builds" (seed: u64) {
+  var rng = random.new(seed)
+  plan = rng.choice(Plan.all) else panic("there are plans")
+
+  // The change switches flag 1 and up to three more, each either on or off.
+  change = List.filled_by(2 + rng.below(3), at => at + 1)
+  reference = match rng.below(3) {
+    0 => Flags {}
+    1 => Flags.of(List.filled_by(count - 1, at => at + 1))
+    else => new_edition(edit rng, Flags {}, 1, [])
+  }
+
+  var sets: List<Flags> = [reference]
+  match plan {
+    :all_at_once => sets.push(switched(reference, change))
+    :each_flag_of_the_change => sets.append(change.map(flag => switched(reference, [flag])))
+    :each_flag_there_is => sets.append(List.filled_by(count, flag => switched(reference, [flag])))
+  }
+
+  // The same change has another cost in an edition that has flag 0.
+  edition = new_edition(edit rng, switched(reference, [0]), change.size + 1, sets)
+  sets.extend([edition, switched(edition, change)])
+  enough = if plan == :all_at_once { 4 } else { change.size + 3 }
+
+  for _ in 0..rng.below(count + 10) { sets.push(new_edition(edit rng, Flags {}, 0, sets)) }
+
+  costs = List.filled_by(count, _ => rng.below(100))
+  var measured = sets.map(flags => measure(flags, costs))
+  measured.append(copy measured[..rng.below(measured.size)])
+  rng.shuffle(edit measured)
+
+  // The flags are renumbered, so that they're in no particular order.
+  var numbers = List.filled_by(count, flag => flag)
+  rng.shuffle(edit numbers)
+  for edit build in measured {
+    build.flags = Flags.of(build.flags.list().map(flag => numbers[flag]))
+  }
+
+  expect fit(count, measured) fails Conflict(conflict) and conflict.groups[0].size <= enough
+}

@@ -14,7 +14,8 @@
 
 ## Other rules
 - The flag set to measure is the one that was asked about, less the flags whose own costs are known. So it may be the very set that was asked about, or the empty one. If it can't be built, measuring the set that was asked about settles the question too.
-- A conflict isn't always the smallest there is, since finding that is a hard search. It has four builds if two pairs of builds differ by just the same flag and disagree on its cost. Otherwise it has at most the component count plus two. Either way it has no build to spare, and builds with few flags are preferred: no conflict of the same kind is made of builds that all have fewer flags than its fullest.
+- A conflict isn't always the smallest there is, since finding that is a hard search. It has four builds if two pairs of builds differ by just the same flag and disagree on its cost. Otherwise it has at most the component count plus two. Either way it has no build to spare.
+- Builds with few flags are preferred: no conflict of the same kind is made of builds that all have fewer flags than the fullest that's shown. That gives way if builds that are nearly alike, such as an edition with and without a bundle of flags, show a conflict in fewer builds. To find those, each build is compared with the 1,000 before it in order of flag count.
 - For a flag set that has several sizes, the pair is its first measurement and the first that differs. Other conflicts aren't reported until no such set is left.
 - An unknown flag is reported ahead of any conflict. It's the lowest one in the first build that has any.
 - A measured size is from 0 to 2^63 - 1 bytes, and a component count from 0 to 128. Their types enforce that, so a caller checks a number from outside with `ByteCount.of` or `ComponentCount.of`.

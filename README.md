@@ -29,7 +29,7 @@ demo/main.stet goes on to settle a refusal and handle a conflict. `stet build de
 
 Each of them fails with `UnknownFlag` for a flag that's out of range. A `Conflict` has `groups` of builds, and no costs fit any one group. It has a pair for each flag set that was measured with different sizes, or else one group in which every build is needed for the conflict.
 
-With 128 components, fitting 129 dense builds takes about 0.1 s, and 100,000 take 0.4 s. Explaining a conflict among those takes under a second, and a question takes some microseconds. bench/main.stet times these.
+With 128 components, fitting 129 dense builds takes about 0.1 s, and 100,000 take 0.4 s. Explaining a conflict among those takes about a second, and a question takes some microseconds. bench/main.stet times these.
 
 ## What's proved
 A cost assignment here may use any fractions, positive or negative. The claims are in flagsize.stet and proved.stet.
@@ -38,7 +38,7 @@ A cost assignment here may use any fractions, positive or negative. The claims a
 - A size is refused only if two such assignments disagree on it. They also leave the named build open, and once that's measured, a model that fits no longer refuses the question. The named build has just those flags of the question whose own costs are open.
 - A flag set that was measured gets its measured size from any model that's fitted.
 - Each group of a conflict is made of builds that you gave, at most the component count plus two. No costs fit the group, and some do if any one of its builds is left out.
-- If any flag sets were measured with different sizes, the conflict is one pair for each: its first measurement, and the first that differs. Otherwise there's one group. If a flag has two costs, it's four builds that show one. If none has, there's no conflict among the builds that have fewer flags than the group's fullest.
+- If any flag sets were measured with different sizes, the conflict is one pair for each: its first measurement, and the first that differs. Otherwise there's one group. If a flag has two costs, it's four builds that show one. If none has, the group is a conflict among builds with as few flags as possible, or has fewer builds than such a conflict.
 - A flag outside the component count is rejected, and no other flag is. The one that's named is the lowest, in the question or in the first build that has any.
 
 ## Where the proofs stop
@@ -48,6 +48,7 @@ A cost assignment here may use any fractions, positive or negative. The claims a
 ## What's only tested
 - That fractions are in lowest terms, that flag n is bit n of a mask, and the wording of messages.
 - That `Flags.count` is the number of flags in a set. The proof about builds with fewer flags uses that count.
+- That a conflict is small when builds that are nearly alike show it, such as an edition with and without a bundle of flags. The proved limit alone allows 130 builds.
 - That if there are several ways to show a flag with two costs, builds with few flags are preferred.
 
 The tests compare the package with plain rank tests, for answers with up to six components and for conflicts with up to twelve. With 128, they use hidden costs and planted conflicts.

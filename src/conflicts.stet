@@ -5,11 +5,12 @@ import ./builds {
   Build, Costs, fits, is_contradiction, is_first_conflict, is_minimal_conflict, nothing_fits,
   size_under, solve, something_fits, weights_of,
 }
+import ./changes
 import ./flags { ComponentCount, Flags }
 import ./independence { is_open, mix_costs, singles_out }
-import ./linear { Assignment, Solutions }
+import ./linear { Assignment }
 import ./multiples {
-  add_up, column, is_dependency, multiples_exist, only_one_term, sizes_add_up, sizes_under,
+  is_dependency, multiples_exist, only_one_term, sizes_add_up, sizes_under, solve_multiples,
 }
 import ./squares { adds_flag, is_square, one_build_fits, square_is_minimal }
 
@@ -57,8 +58,15 @@ pub fn explain(component_count: ComponentCount, measured: [Build]) -> Conflict {
     return Conflict { groups: [square] }
   }
 
-  group = first_dependency(component_count, simplest_first)
+  group = first_dependency(component_count, simplest_first) else panic("the builds conflict")
   proof simpler_builds_fit(component_count, measured, simplest_first, group)
+
+  // That group may explain a large build flag by flag, where one similar build would do for most.
+  alike = changes.likely_conflict(component_count, simplest_first)
+  if first_dependency(component_count, alike) is some(smaller) and smaller.size < group.size {
+    return Conflict { groups: [smaller] }
+  }
+
   Conflict { groups: [group] }
 }
 
@@ -145,18 +153,22 @@ fn flag_with_two_costs(measured: [Build]) -> List<Build>? {
   none
 }
 
-// Returns the first build that contradicts those before it, after the ones that it depends on.
+// Returns the first build that contradicts those before it, after the ones that it depends on, or
+// none if the builds don't conflict.
 //
 // Its flags are a sum of multiples of the independent builds' flags, in exactly one way. So the
 // builds whose multiple isn't 0 are all needed for the conflict, and no others are.
-fn first_dependency(component_count: ComponentCount, measured: [Build]) -> List<Build> {
-  proved require nothing_fits(component_count, measured)
+fn first_dependency(component_count: ComponentCount, measured: [Build]) -> List<Build>? {
   claim never panics except ["deep recursion"]
-  claim every build in result { measured.has(build) }
-  claim is_minimal_conflict(component_count, result)
-  claim any at in 0..measured.size { is_first_conflict(component_count, measured, at, result) }
+  claim if result is some(group) {
+    is_minimal_conflict(component_count, group)
+      and (every build in group { measured.has(build) })
+      and any at in 0..measured.size { is_first_conflict(component_count, measured, at, group) }
+  } else {
+    something_fits(component_count, measured)
+  }
 
-  :contradiction(suspects) = solve(component_count, measured) else panic("the builds conflict")
+  :contradiction(suspects) = solve(component_count, measured) else return none
   rows = suspects.map(build => weights_of(build.flags, component_count))
   last = suspects.size - 1
   proof multiples_exist(component_count, suspects, rows)
@@ -171,25 +183,6 @@ fn first_dependency(component_count: ComponentCount, measured: [Build]) -> List<
 
   proof needed_builds_conflict(component_count, suspects, multiples.example(), group)
   group + [suspects[last]]
-}
-
-// Finds the multiples of the rows that add up to the target. There's an equation for each column.
-fn solve_multiples(rows: [List<Int>], target: [Int]) -> Solutions {
-  proved require every row in rows { row.size == target.size }
-  proved require any x: Assignment { add_up(x, rows, target, target.size) }
-  claim never panics except ["deep recursion"]
-  claim result.unknown_count() == rows.size and add_up(result.example(), rows, target, target.size)
-
-  var solutions = Solutions(rows.size)
-  for at, total in target {
-    invariant every x: Assignment { solutions.has(x) == add_up(x, rows, target, at) }
-
-    weights = rows.map(row => row[at])
-    prove weights == column(rows, at)
-    _ = solutions.add(weights, total)
-  }
-
-  solutions
 }
 
 // Whether there's a group, and each is a conflict among measured builds with none to spare.
@@ -213,7 +206,8 @@ pub spec fn Conflict.has_every_remeasured_set(self, measured: [Build]) -> Bool {
 }
 
 // Whether the groups are of the first kind that the builds have. The kinds are pairs with the same
-// flags, then four builds that give a flag two costs, and then a group of builds with few flags.
+// flags, then four builds that give a flag two costs, and then a group of builds with few flags,
+// which gives way only to a smaller one.
 pub spec fn Conflict.is_preferred(self, component_count: Int, measured: [Build]) -> Bool {
   if has_remeasured_set(measured) {
     return @groups.all_distinct(group => group.first()?.flags)
@@ -224,10 +218,22 @@ pub spec fn Conflict.is_preferred(self, component_count: Int, measured: [Build])
     and if has_square(measured) {
       any flag in 0..128 { is_square(@groups[0], flag) }
     } else {
-      every build in @groups[0] {
-        something_fits(component_count, simpler_than(build, measured))
+      has_fewest_flags(component_count, @groups[0], measured) or any larger: Group {
+        larger.builds.size > @groups[0].size
+          and is_minimal_conflict(component_count, larger.builds)
+          and (every build in larger.builds { measured.has(build) })
+          and has_fewest_flags(component_count, larger.builds, measured)
       }
     }
+}
+
+spec data Group { builds: List<Build> }
+
+// Whether there's no conflict among the builds that have fewer flags than the group's fullest.
+spec fn has_fewest_flags(component_count: Int, group: [Build], measured: [Build]) -> Bool {
+  every build in group {
+    something_fits(component_count, simpler_than(build, measured))
+  }
 }
 
 spec fn has_remeasured_set(measured: [Build]) -> Bool {

@@ -1,11 +1,35 @@
-// Why a build that isn't open is a sum of multiples of the others. None of this is compiled.
+// Writes a row as a sum of multiples of others, and proves that a build that isn't open is one.
 import ./builds { Build, Costs, are_weights_of, is_contradiction, size_under }
 import ./determinants { Row }
 import ./flags { ComponentCount }
 import ./independence { is_open, singles_out }
-import ./linear { Assignment, dot, dot_before, dot_is_linear, item, mix }
+import ./linear { Assignment, Solutions, dot, dot_before, dot_is_linear, item, mix }
 
-pub spec fn column(rows: [Row], at: Int) -> [Int] { rows.map(row => item(row, at)) }
+// Finds the multiples of the rows that add up to the target. There's an equation for each column.
+// If there are no such multiples, the result means nothing.
+pub fn solve_multiples(rows: [List<Int>], target: [Int]) -> Solutions {
+  proved require every row in rows { row.size == target.size }
+  spec exist = any x: Assignment { add_up(x, rows, target, target.size) }
+  claim never panics except ["deep recursion"]
+  claim result.unknown_count() == rows.size
+  claim if exist { add_up(result.example(), rows, target, target.size) }
+
+  var solutions = Solutions(rows.size)
+  for at, total in target {
+    invariant solutions.unknown_count() == rows.size
+    invariant if exist {
+      every x: Assignment { solutions.has(x) == add_up(x, rows, target, at) }
+    }
+
+    weights = rows.map(row => row[at])
+    prove weights == column(rows, at)
+    _ = solutions.add(weights, total)
+  }
+
+  solutions
+}
+
+spec fn column(rows: [Row], at: Int) -> [Int] { rows.map(row => item(row, at)) }
 
 // Whether these multiples of the rows add up to the target, in the columns before `end`.
 pub spec fn add_up(multiples: Assignment, rows: [Row], target: [Int], end: Int) -> Bool {

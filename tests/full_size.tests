@@ -118,3 +118,22 @@ test "an interaction between an edition and a bundle is shown in a few builds" {
     and conflict.groups[0].size == 5
     and conflict.groups == [[base, singles[126], singles[127], edition, bundled]]
 }
+
+// There are more builds than each one is compared with.
+test "an interaction with a bundle is still shown in four among thousands of builds" {
+  set_time_limit(120s)
+  var builds = dense_builds(3000)
+  [a, b, ..] = builds[0].flags.list() else panic("a dense build has many flags")
+  with_bundle = builds.filter(build => build.flags.has(a) and build.flags.has(b))
+  needed = [
+    with_bundle[0],
+    with_bundle[1],
+    Build { flags: with_bundle[0].flags.without(a).without(b), bytes: 1 },
+    Build { flags: with_bundle[1].flags.without(a).without(b), bytes: 1 },
+  ]
+
+  builds.extend(needed[2..])
+  expect fit(128, builds) fails Conflict(conflict)
+    and conflict.groups[0].size == 4
+    and needed.all(build => conflict.groups[0].has(build))
+}

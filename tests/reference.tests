@@ -116,14 +116,31 @@ fn check_conflict(conflict: Conflict, component_count: Int, builds: [Build]) {
   if remeasured.is_empty() { check_preference(conflict.groups[0], builds) }
 }
 
-// No conflict of the kind that's reported can be made of builds that all have fewer flags.
+// The size of the first conflict that turns up when builds are taken with the fewest flags first.
+fn simplest_conflict_size(builds: [Build]) -> Int {
+  var kept = List<Build>()
+  for build in builds.sorted_by(build => (flag_count(build), build.flags.mask.low)) {
+    if not is_additive(kept + [build]) {
+      return 1 + kept.count(needed => is_additive(kept.filter(other => other != needed) + [build]))
+    }
+
+    if not is_determined(kept, row_of(build.flags)) { kept.push(build) }
+  }
+
+  panic("the builds conflict")
+}
+
+// No conflict of the kind that's reported can be made of builds that all have fewer flags, unless
+// the group is smaller than the one that those give.
 fn check_preference(group: [Build], builds: [Build]) {
   simpler = builds.filter(build => group.any(member => flag_count(build) < flag_count(member)))
   if has_flag_with_two_costs(builds) {
     expect group.size == 4 and has_flag_with_two_costs(group)
     expect not has_flag_with_two_costs(simpler)
   } else {
-    expect is_additive(simpler)
+    simplest_size = simplest_conflict_size(builds)
+    expect group.size <= simplest_size
+    if group.size == simplest_size { expect is_additive(simpler) }
   }
 }
 

@@ -67,3 +67,19 @@ test "an interaction that builds nearly alike show is reported in as few builds"
 
   expect fit(count, measured) fails Conflict(conflict) and conflict.groups[0].size <= enough
 }
+
+// The fillers have one flag more than the edition, so they come between it and the bundled one.
+test "a similar build is found across 999 others, however often they repeat" {
+  var rng = random.new(1), fillers = Set<Flags>()
+  var spare = List.filled_by(20, at => at + 12)
+  while fillers.size < 999 {
+    rng.shuffle(edit spare)
+    fillers.add(Flags.of(spare[..11]))
+  }
+
+  edition = Flags.of([0, 3, 4, 5, 6, 7, 8, 9, 10, 11])
+  var sets = List.filled_by(count, flag => Flags.of([flag])) + fillers.keys() + fillers.keys()
+  sets.extend([Flags {}, edition, switched(edition, [1, 2])])
+  measured = sets.map(flags => measure(flags, [10; count]))
+  expect fit(count, measured) fails Conflict(conflict) and conflict.groups[0].size == 5
+}

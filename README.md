@@ -29,7 +29,7 @@ demo/main.stet goes on to settle a refusal and handle a conflict. `stet build de
 
 Each of them fails with `UnknownFlag` for a flag that's out of range. A `Conflict` has `groups` of builds, and no costs fit any one group. It has a pair for each flag set that was measured with different sizes, or else one group in which every build is needed for the conflict.
 
-With 128 components, fitting 129 dense builds takes about 0.1 s, and 100,000 take 0.4 s. Explaining a conflict among those takes about a second, and a question takes some microseconds. bench/main.stet times these.
+With 128 components, fitting 129 dense builds takes about 0.1 s, and 100,000 take 0.4 s. Explaining a conflict among those takes about a second, and a question takes some microseconds. While many costs are still open, each build or question can take up to 0.1 ms, so 100,000 repeats of 32 builds take about 8 s. bench/main.stet times these.
 
 ## What's proved
 A cost assignment here may use any fractions, positive or negative. The claims are in flagsize.stet and proved.stet.

@@ -1,4 +1,4 @@
-// Times the package on 128 components. Dense builds are the slowest kind to fit.
+// Times the package on 128 components.
 import flagsize { Build, Conflict, Flags, fit }
 import random
 
@@ -34,6 +34,10 @@ fn fit_outcome(builds: [Build]) -> Text {
 fn main() {
   var builds = dense_builds(100_000)
   for count in [129, builds.size] { time("{count} builds", () => fit_outcome(builds[..count])) }
+
+  // Builds take longer to check while many costs are still open.
+  repeats = List.filled_by(builds.size, at => builds[at % 32])
+  time("{repeats.size} repeats of 32 builds", () => fit_outcome(repeats))
 
   for count in [64, 129] {
     model = fit(128, builds[..count])

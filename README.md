@@ -39,10 +39,10 @@ A cost assignment here may use any fractions, positive or negative. The claims a
 - A flag set that was measured gets its measured size from any model that's fitted.
 - Each group of a conflict is made of builds that you gave, at most the component count plus two. No costs fit the group, and some do if any one of its builds is left out.
 - If any flag sets were measured with different sizes, the conflict is one pair for each: its first measurement, and the first that differs. Otherwise there's one group. If a flag has two costs, it's four builds that show one. If none has, the group is a conflict among builds with as few flags as possible, or has fewer builds than such a conflict.
-- A flag outside the component count is rejected, and no other flag is. The one that's named is the lowest, in the question or in the first build that has any.
+- A flag outside the component count is rejected, and no other flag is. `fit` and `size_of` name the lowest, in the first build that has any or in the question. `Flags.of` doesn't know the count, so it rejects only a number outside 0 to 127.
 
 ## Where the proofs stop
-- `size_of` and `cost_of` always end, and are proved not to panic but for one check, which runs on every answer: that the greatest common divisor by which it's reduced leaves no remainder. That comes from Stet's big integers, where it's only tested. A wrong one could cause a panic, but never a wrong value.
+- `size_of` and `cost_of` always end, and are proved not to panic but for one check, which runs on every answer: that the greatest common divisor by which it's reduced really divides it. That comes from Stet's big integers, where it's only tested. A wrong one could cause a panic, but never a wrong value.
 - No proof covers running out of memory, or of stack in the big integers' recursion, or says how long a call takes.
 
 ## What's only tested

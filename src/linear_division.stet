@@ -60,7 +60,6 @@ proof fn row_divides(divisor: Int, rows: [Row], pivot: Row, row: Row, weights: R
 
   unit = range_list(0, row.size).map(i => if i == at { 1 } else { 0 })
   axis_picks(unit, at, row)
-  axis_picks(unit, at, pivot)
   determinants.two_by_two(pivot, row, weights, unit)
 
   // The claim on the rows covers this minor.
@@ -195,7 +194,6 @@ proof fn step_keeps_minors(
 
   olds = before.rows()
   news = rows_of(point, denominator, directions)
-  dot_of_extended(weights, -total, pivot, 0)
   prove every i in 0..news.size {
     any was in olds {
       is_reduced(news[i], was, pivot + [0], weights + [-total], divisor)

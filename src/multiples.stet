@@ -16,7 +16,6 @@ pub fn solve_multiples(rows: [List<Int>], target: [Int]) -> Solutions {
 
   var solutions = Solutions(rows.size)
   for at, total in target {
-    invariant solutions.unknown_count() == rows.size
     invariant if exist {
       every x: Assignment { solutions.has(x) == add_up(x, rows, target, at) }
     }

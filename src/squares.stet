@@ -67,7 +67,7 @@ proof fn three_fit(
 
   // Each of the other two is left open by those before it, so it can have any size.
   flag_leaves_open(component_count, [off], on.flags, flag)
-  open_build_fits(component_count, [off], on, [off, on])
+  open_build_fits(component_count, [off], on, [off, on])  // So the first two fit.
   flag_leaves_open(component_count, [off, on], third.flags, other)
   open_build_fits(component_count, [off, on], third, three)
 }

@@ -5,11 +5,12 @@
 
 pub module
 
-import ./src/builds { fits, nothing_fits, same_size, size_under, solve, weights_of }
+import ./src/builds { fits, nothing_fits, same_size, size_under, solve }
 import ./src/conflicts
 import ./src/flags
 import ./src/fraction
 import ./src/linear { Solutions, item }
+import ./src/product
 
 pub type Build = builds.Build
 pub type ByteCount = builds.ByteCount
@@ -41,8 +42,13 @@ pub Answer is Shown {
 }
 
 // All that a list of measurements pins down. To add a measurement, fit the longer list.
-pub type Model { pub readonly component_count: ComponentCount, solutions: Solutions }
-  claim @solutions.unknown_count() == @component_count + 1
+pub type Model {
+  pub readonly component_count: ComponentCount,
+  product: Product,
+  solutions: Solutions,
+}
+  claim @product.component_count == @component_count
+  claim @solutions.unknown_count() == @product.term_count() + 1
 
 // Fits costs to the measured builds, which may be in any order and may repeat.
 pub fn fit(component_count: ComponentCount, measured: [Build]) -> Model
@@ -60,7 +66,7 @@ pub fn fit(component_count: ComponentCount, measured: [Build]) -> Model
     }
   }
 
-  claim (fails Conflict(_)) == (is_in_range and nothing_fits(component_count, measured))
+  claim (fails Conflict(_)) == (is_in_range and nothing_fits(Product { component_count }, measured))
   claim if fails Conflict(conflict) {
     conflict.is_real(component_count, measured)
       and conflict.has_every_remeasured_set(measured)
@@ -68,16 +74,19 @@ pub fn fit(component_count: ComponentCount, measured: [Build]) -> Model
   }
 
   claim if succeeds {
-    result.component_count == component_count and every costs: Costs {
-      result.allows(costs) == fits(costs, component_count, measured)
-    }
+    result.component_count == component_count
+      and result.product == Product { component_count }
+      and every costs: Costs {
+        result.allows(costs) == fits(costs, Product { component_count }, measured)
+      }
   }
 
   for build in measured { build.flags.check_within(component_count) }
 
-  match solve(component_count, measured) {
-    :solved(solutions) => Model { component_count, solutions }
-    :contradiction(_) => fail conflicts.explain(component_count, measured)
+  product = Product { component_count }
+  match solve(product, measured) {
+    :solved(solutions) => Model { component_count, product, solutions }
+    :contradiction(_) => fail conflicts.explain(product, measured)
   }
 }
 
@@ -91,11 +100,11 @@ pub fn Model.size_of(self, enabled: Flags) -> Answer fails UnknownFlag {
   claim if succeeds {
     match result {
       :size(bytes) => every costs: Costs {
-        if @allows(costs) { size_under(costs, enabled) == bytes * costs.denominator }
+        if @allows(costs) { @size_under(costs, enabled) == bytes * costs.denominator }
       }
       :impossible(bytes) => (every whole: ByteCount { not bytes.equals(whole, 1) })
         and every costs: Costs {
-          if @allows(costs) { bytes.equals(size_under(costs, enabled), costs.denominator) }
+          if @allows(costs) { bytes.equals(@size_under(costs, enabled), costs.denominator) }
         }
       :measure(missing) => @leaves_open(enabled)
         and @leaves_open(missing)
@@ -106,8 +115,8 @@ pub fn Model.size_of(self, enabled: Flags) -> Answer fails UnknownFlag {
   }
 
   enabled.check_within(@component_count)
-  weights = weights_of(enabled, @component_count)
-  proof builds.weights_give_size(weights, enabled, @component_count)
+  weights = @product.weights_of(enabled)
+  proof builds.weights_give_size(@product, weights, enabled)
   bytes = @solutions.value_of(weights) else {
     proof linear.example_is_a_solution(@solutions)
     return :measure(@without_known_costs(enabled))
@@ -116,14 +125,14 @@ pub fn Model.size_of(self, enabled: Flags) -> Answer fails UnknownFlag {
   if bytes.to_int() is some(whole) and whole >= 0 {
     // Without this step the proof takes a long search.
     prove every costs: Costs {
-      if @allows(costs) { size_under(costs, enabled) == whole * costs.denominator }
+      if @allows(costs) { @size_under(costs, enabled) == whole * costs.denominator }
     } by {
       linear.same_ratio(
         whole,
         1,
         bytes.numerator.value(),
         bytes.denominator.value(),
-        size_under(costs, enabled),
+        @size_under(costs, enabled),
         costs.denominator,
       )
     }
@@ -176,10 +185,12 @@ fn Model.without_known_costs(self, enabled: Flags) -> Flags {
 
   prove every a: Costs {
     every b: Costs {
-      if @allows(a) and @allows(b) and same_size(a, b, missing) { same_size(a, b, enabled) }
+      if @allows(a) and @allows(b) and same_size(@product, a, b, missing) {
+        same_size(@product, a, b, enabled)
+      }
     }
   } by {
-    builds.known_costs_cancel(a, b, missing, enabled, @component_count)
+    builds.known_costs_cancel(@product, a, b, missing, enabled, @product.term_count())
   }
 
   missing
@@ -190,13 +201,23 @@ fn Model.without_known_costs(self, enabled: Flags) -> Flags {
 // A base cost and a cost for each flag, which only claims can name.
 pub type Costs = builds.Costs
 
+// What those costs are for. It's only public so that claims can name it.
+pub type Product = product.Product
+
 // Whether these costs fit the measurements that the model was made from.
 pub spec fn Model.allows(self, costs: Costs) -> Bool { @solutions.has(costs) }
+
+// The size that these costs give a build, times their denominator.
+pub spec fn Model.size_under(self, costs: Costs, enabled: Flags) -> Int {
+  size_under(@product, costs, enabled)
+}
 
 // Whether two cost assignments that fit give this flag set different sizes.
 pub spec fn Model.leaves_open(self, enabled: Flags) -> Bool {
   any a: Costs {
-    any b: Costs { @allows(a) and @allows(b) and not same_size(a, b, enabled) }
+    any b: Costs {
+      @allows(a) and @allows(b) and not same_size(@product, a, b, enabled)
+    }
   }
 }
 
@@ -204,7 +225,9 @@ pub spec fn Model.leaves_open(self, enabled: Flags) -> Bool {
 pub spec fn Model.settles(self, missing: Flags, enabled: Flags) -> Bool {
   every a: Costs {
     every b: Costs {
-      if @allows(a) and @allows(b) and same_size(a, b, missing) { same_size(a, b, enabled) }
+      if @allows(a) and @allows(b) and same_size(@product, a, b, missing) {
+        same_size(@product, a, b, enabled)
+      }
     }
   }
 }

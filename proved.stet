@@ -1,6 +1,7 @@
 // Rules about several calls, stated from the caller's side. This file is only here for its proofs.
 import ./flagsize { Build, ComponentCount, Conflict, Costs, Flags, Model, fit }
 import ./src/builds { fits, size_under }
+import ./src/product { Product }
 
 pub proof fn a_reported_size_is_the_only_one(
   count: ComponentCount,
@@ -8,9 +9,9 @@ pub proof fn a_reported_size_is_the_only_one(
   asked: Flags,
   costs: Costs,
 ) {
-  require fits(costs, count, measured)
+  require fits(costs, Product { component_count: count }, measured)
   claim if fit(count, measured) returns model and model.size_of(asked) returns :size(bytes) {
-    size_under(costs, asked) == bytes * costs.denominator
+    size_under(Product { component_count: count }, costs, asked) == bytes * costs.denominator
   }
 }
 
@@ -68,7 +69,8 @@ pub fn measuring_what_is_named_ends_the_refusal(
   refitted = fit(count, longer) catch _ { return true }
   prove every costs: Costs {
     if refitted.allows(costs) {
-      model.allows(costs) and size_under(costs, extra.flags) == extra.bytes * costs.denominator
+      model.allows(costs)
+        and model.size_under(costs, extra.flags) == extra.bytes * costs.denominator
     }
   }
 
@@ -102,7 +104,7 @@ proof fn one_size_closes(model: Model, flags: Flags, numerator: Int, denominator
   require denominator != 0
   require every costs: Costs {
     if model.allows(costs) {
-      numerator * costs.denominator == size_under(costs, flags) * denominator
+      numerator * costs.denominator == model.size_under(costs, flags) * denominator
     }
   }
 

@@ -3,9 +3,9 @@
 // The flags that two builds share drop out of the difference between their sizes. So a conflict
 // among small changes takes only a few builds, however many flags those builds have.
 import ./builds { Build }
-import ./flags { ComponentCount }
 import ./linear { Solutions }
 import ./multiples { solve_multiples }
+import ./product { Product }
 
 // How many of the builds before it each build is compared with. Comparing every pair would take
 // time in proportion to the square of their number.
@@ -15,11 +15,11 @@ data Change { from: Build, to: Build }
 
 // Returns the builds of the smallest changes that contradict each other, given a list in order of
 // flag count. It isn't proved that they conflict, so the caller has to check.
-pub fn likely_conflict(component_count: ComponentCount, measured: [Build]) -> List<Build> {
+pub fn likely_conflict(product: Product, measured: [Build]) -> List<Build> {
   claim never panics except ["deep recursion"]
   claim every build in result { measured.has(build) }
 
-  changes = first_contradiction(component_count, smallest_changes(measured))
+  changes = first_contradiction(product, smallest_changes(measured))
   ends = Set.of(changes.map(change => change.from) + changes.map(change => change.to))
   measured.filter(build => ends.has(build))
 }
@@ -40,16 +40,15 @@ fn smallest_changes(measured: [Build]) -> List<Change> {
 fn distance(a: Build, b: Build) -> Int { a.flags.mask.bit_xor(b.flags.mask).count_ones() }
 
 // Returns the first change that contradicts those before it, and the ones that it depends on.
-fn first_contradiction(component_count: ComponentCount, changes: [Change]) -> List<Change> {
-  var solutions = Solutions(component_count), independent = List<Change>()
+fn first_contradiction(product: Product, changes: [Change]) -> List<Change> {
+  var solutions = Solutions(product.term_count()), independent = List<Change>()
   for change in changes {
-    weights = change.weights(component_count)
+    weights = change.weights(product)
     match solutions.add(weights, change.to.bytes - change.from.bytes) {
       :narrowed => independent.push(change)
       :redundant => {}
       :contradicted => {
-        multiples =
-          solve_multiples(independent.map(other => other.weights(component_count)), weights)
+        multiples = solve_multiples(independent.map(other => other.weights(product)), weights)
         var needed: List<Change> = [change]
         for at, other in independent {
           if not multiples.is_zero_in_example(at) { needed.push(other) }
@@ -63,7 +62,8 @@ fn first_contradiction(component_count: ComponentCount, changes: [Change]) -> Li
   []
 }
 
-// Returns 1 for each flag that the change turns on, -1 for each that it turns off, and otherwise 0.
-fn Change.weights(self, component_count: ComponentCount) -> List<Int> {
-  List.filled_by(component_count, flag => Int(@to.flags.has(flag)) - Int(@from.flags.has(flag)))
+// Returns 1 for each term that the change turns on, -1 for each that it turns off, and otherwise 0.
+fn Change.weights(self, product: Product) -> List<Int> {
+  (from, to) = (product.weights_of(@from.flags), product.weights_of(@to.flags))
+  List.filled_by(product.term_count(), term => to[term + 1] - from[term + 1])
 }

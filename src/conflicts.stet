@@ -3,7 +3,7 @@ part conflicts_proofs
 
 import ./builds {
   Build, Costs, fits, is_contradiction, is_first_conflict, is_minimal_conflict, nothing_fits,
-  size_under, solve, something_fits, weights_of,
+  size_under, solve, something_fits,
 }
 import ./changes
 import ./flags { ComponentCount, Flags }
@@ -12,6 +12,7 @@ import ./linear { Assignment }
 import ./multiples {
   is_dependency, multiples_exist, only_one_term, sizes_add_up, sizes_under, solve_multiples,
 }
+import ./product { Product }
 import ./squares { adds_flag, is_square, one_build_fits, square_is_minimal }
 
 // Measurements that no additive model explains. No costs fit all of the builds in any one group,
@@ -30,17 +31,17 @@ pub Conflict is Shown {
 fn describe(group: [Build]) -> Text { group.map(build => "{build}").join(", ") }
 
 // Returns the conflict among builds that are known to have one.
-pub fn explain(component_count: ComponentCount, measured: [Build]) -> Conflict {
-  proved require nothing_fits(component_count, measured)
-  proved require every build in measured { build.flags.is_within(component_count) }
+pub fn explain(product: Product, measured: [Build]) -> Conflict {
+  proved require nothing_fits(product, measured)
+  proved require every build in measured { build.flags.is_within(product.component_count) }
   claim never panics except ["deep recursion"]
-  claim result.is_real(component_count, measured) and result.has_every_remeasured_set(measured)
-  claim result.is_preferred(component_count, measured)
+  claim result.is_real_in(product, measured) and result.has_every_remeasured_set(measured)
+  claim result.is_preferred_in(product, measured)
 
   pairs = remeasured_pairs(measured)
   if not pairs.is_empty() {
-    prove every pair in pairs { is_minimal_conflict(component_count, pair) } by {
-      pair_is_minimal(component_count, pair)
+    prove every pair in pairs { is_minimal_conflict(product, pair) } by {
+      pair_is_minimal(product, pair)
     }
 
     return Conflict { groups: pairs }
@@ -50,20 +51,20 @@ pub fn explain(component_count: ComponentCount, measured: [Build]) -> Conflict {
   simplest_first = measured.sorted_by(build => (build.flags.count(), build.flags.mask))
   if flag_with_two_costs(simplest_first) is some(square) {
     prove every flag in 0..128 {
-      if is_square(square, flag) { is_minimal_conflict(component_count, square) }
+      if is_square(square, flag) { is_minimal_conflict(product, square) }
     } by {
-      square_is_minimal(component_count, square, flag)
+      square_is_minimal(product, square, flag)
     }
 
     return Conflict { groups: [square] }
   }
 
-  group = first_dependency(component_count, simplest_first) else panic("the builds conflict")
-  proof simpler_builds_fit(component_count, measured, simplest_first, group)
+  group = first_dependency(product, simplest_first) else panic("the builds conflict")
+  proof simpler_builds_fit(product, measured, simplest_first, group)
 
   // That group may explain a large build flag by flag, where one similar build would do for most.
-  alike = changes.likely_conflict(component_count, simplest_first)
-  if first_dependency(component_count, alike) is some(smaller) and smaller.size < group.size {
+  alike = changes.likely_conflict(product, simplest_first)
+  if first_dependency(product, alike) is some(smaller) and smaller.size < group.size {
     return Conflict { groups: [smaller] }
   }
 
@@ -158,37 +159,37 @@ fn flag_with_two_costs(measured: [Build]) -> List<Build>? {
 //
 // Its flags are a sum of multiples of the independent builds' flags, in exactly one way. So the
 // builds whose multiple isn't 0 are all needed for the conflict, and no others are.
-fn first_dependency(component_count: ComponentCount, measured: [Build]) -> List<Build>? {
+fn first_dependency(product: Product, measured: [Build]) -> List<Build>? {
   claim never panics except ["deep recursion"]
   claim if result is some(group) {
-    is_minimal_conflict(component_count, group)
+    is_minimal_conflict(product, group)
       and (every build in group { measured.has(build) })
-      and any at in 0..measured.size { is_first_conflict(component_count, measured, at, group) }
+      and any at in 0..measured.size { is_first_conflict(product, measured, at, group) }
   } else {
-    something_fits(component_count, measured)
+    something_fits(product, measured)
   }
 
-  :contradiction(suspects) = solve(component_count, measured) else return none
-  rows = suspects.map(build => weights_of(build.flags, component_count))
+  :contradiction(suspects) = solve(product, measured) else return none
+  rows = suspects.map(build => product.weights_of(build.flags))
   last = suspects.size - 1
-  proof multiples_exist(component_count, suspects, rows)
+  proof multiples_exist(product, suspects, rows)
   multiples = solve_multiples(rows[..last], rows[last])
-  proof sizes_add_up(multiples.example(), component_count, suspects, rows)
-  proof suspects_are_distinct(component_count, suspects)
+  proof sizes_add_up(multiples.example(), product, suspects, rows)
+  proof suspects_are_distinct(product, suspects)
 
   var group = List<Build>()
   for at in 0..last {
     if not multiples.is_zero_in_example(at) { group.push(suspects[at]) }
   }
 
-  proof needed_builds_conflict(component_count, suspects, multiples.example(), group)
+  proof needed_builds_conflict(product, suspects, multiples.example(), group)
   group + [suspects[last]]
 }
 
 // Whether there's a group, and each is a conflict among measured builds with none to spare.
-pub spec fn Conflict.is_real(self, component_count: Int, measured: [Build]) -> Bool {
+pub spec fn Conflict.is_real_in(self, product: Product, measured: [Build]) -> Bool {
   @groups.size > 0 and every group in @groups {
-    is_minimal_conflict(component_count, group) and every build in group { measured.has(build) }
+    is_minimal_conflict(product, group) and every build in group { measured.has(build) }
   }
 }
 
@@ -208,7 +209,7 @@ pub spec fn Conflict.has_every_remeasured_set(self, measured: [Build]) -> Bool {
 // Whether the groups are of the first kind that the builds have. The kinds are pairs with the same
 // flags, then four builds that give a flag two costs, and then a group of builds with few flags,
 // which gives way only to a smaller one.
-pub spec fn Conflict.is_preferred(self, component_count: Int, measured: [Build]) -> Bool {
+pub spec fn Conflict.is_preferred_in(self, product: Product, measured: [Build]) -> Bool {
   if has_remeasured_set(measured) {
     return @groups.all_distinct(group => group.first()?.flags)
       and every group in @groups { is_first_pair(group, measured) }
@@ -218,22 +219,33 @@ pub spec fn Conflict.is_preferred(self, component_count: Int, measured: [Build])
     and if has_square(measured) {
       any flag in 0..128 { is_square(@groups[0], flag) }
     } else {
-      has_fewest_flags(component_count, @groups[0], measured) or any larger: Group {
+      has_fewest_flags(product, @groups[0], measured) or any larger: Group {
         larger.builds.size > @groups[0].size
-          and is_minimal_conflict(component_count, larger.builds)
+          and is_minimal_conflict(product, larger.builds)
           and (every build in larger.builds { measured.has(build) })
-          and has_fewest_flags(component_count, larger.builds, measured)
+          and has_fewest_flags(product, larger.builds, measured)
       }
     }
+}
+
+// The same two, for a product that has just flags. Callers of `fit` may name these in their claims.
+pub spec fn Conflict.is_real(self, component_count: ComponentCount, measured: [Build]) -> Bool {
+  @is_real_in(Product { component_count }, measured)
+}
+
+pub spec fn Conflict.is_preferred(
+  self,
+  component_count: ComponentCount,
+  measured: [Build],
+) -> Bool {
+  @is_preferred_in(Product { component_count }, measured)
 }
 
 spec data Group { builds: List<Build> }
 
 // Whether there's no conflict among the builds that have fewer flags than the group's fullest.
-spec fn has_fewest_flags(component_count: Int, group: [Build], measured: [Build]) -> Bool {
-  every build in group {
-    something_fits(component_count, simpler_than(build, measured))
-  }
+spec fn has_fewest_flags(product: Product, group: [Build], measured: [Build]) -> Bool {
+  every build in group { something_fits(product, simpler_than(build, measured)) }
 }
 
 spec fn has_remeasured_set(measured: [Build]) -> Bool {

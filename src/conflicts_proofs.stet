@@ -18,59 +18,64 @@ spec fn are_distinct(builds: [Build]) -> Bool {
   }
 }
 
-proof fn suspects_are_distinct(component_count: Int, suspects: [Build]) {
-  require is_contradiction(component_count, suspects)
+proof fn suspects_are_distinct(product: Product, suspects: [Build]) {
+  require is_contradiction(product, suspects)
   claim are_distinct(suspects)
 }
 
 proof fn needed_builds_conflict(
-  component_count: Int,
+  product: Product,
   suspects: [Build],
   multiples: Assignment,
   needed: [Build],
 ) {
-  require is_contradiction(component_count, suspects)
-  require is_dependency(multiples, component_count, suspects)
+  require is_contradiction(product, suspects)
+  require is_dependency(multiples, product, suspects)
 
   spec last = suspects.size - 1
   spec group = needed + [suspects[last]]
 
   require has_needed(needed, suspects, multiples.numerators, last)
 
-  claim is_minimal_conflict(component_count, group)
+  claim is_minimal_conflict(product, group)
 
   prove every a: Costs {
     every b: Costs {
-      not (fits(a, component_count, group) and fits(b, component_count, suspects[..last]))
+      not (fits(a, product, group) and fits(b, product, suspects[..last]))
     }
   } by {
-    if fits(a, component_count, group) and fits(b, component_count, suspects[..last]) {
+    if fits(a, product, group) and fits(b, product, suspects[..last]) {
       // They agree on each needed build, so they'd agree on the last.
-      difference = mix_costs(a, b.denominator, b, a.denominator, 1)
+      difference = mix_costs(product, a, b.denominator, b, a.denominator, 1)
       prove every at in 0..last {
-        multiples.numerators[at] == 0 or size_under(difference, suspects[at].flags) == 0
+        multiples.numerators[at] == 0 or size_under(product, difference, suspects[at].flags) == 0
       } by {
         if multiples.numerators[at] != 0 {
           prove group.has(suspects[at]) and suspects[..last][at] == suspects[at]
         }
       }
 
-      only_one_term(multiples.numerators, sizes_under(difference, suspects[..last]), -1, last)
-      prove size_under(difference, suspects[last].flags) == 0
-      prove size_under(b, suspects[last].flags) == suspects[last].bytes * b.denominator
-      prove fits(b, component_count, suspects)
+      only_one_term(
+        multiples.numerators,
+        sizes_under(product, difference, suspects[..last]),
+        -1,
+        last,
+      )
+      prove size_under(product, difference, suspects[last].flags) == 0
+      prove size_under(product, b, suspects[last].flags) == suspects[last].bytes * b.denominator
+      prove fits(b, product, suspects)
     }
   }
 
-  prove every spare in 0..group.size { something_fits(component_count, group.without(spare)) } by {
+  prove every spare in 0..group.size { something_fits(product, group.without(spare)) } by {
     // Without the last build, the rest are some of the independent ones, and those fit.
     if spare < needed.size {
       prove every at in 0..last {
         if multiples.numerators[at] != 0 and suspects[at] == needed[spare] {
-          something_fits(component_count, group.without(spare))
+          something_fits(product, group.without(spare))
         }
       } by {
-        rest_fits(component_count, suspects, multiples, at, group.without(spare))
+        rest_fits(product, suspects, multiples, at, group.without(spare))
       }
     }
   }
@@ -79,14 +84,14 @@ proof fn needed_builds_conflict(
 // A shift that singles out a needed build changes the last one's size too. So without that build,
 // the last is open.
 proof fn rest_fits(
-  component_count: Int,
+  product: Product,
   suspects: [Build],
   multiples: Assignment,
   at: Int,
   rest: [Build],
 ) {
-  require is_contradiction(component_count, suspects)
-  require is_dependency(multiples, component_count, suspects)
+  require is_contradiction(product, suspects)
+  require is_dependency(multiples, product, suspects)
 
   spec last = suspects.size - 1
 
@@ -96,29 +101,29 @@ proof fn rest_fits(
 
   require every build in rest { build == suspects[last] or others.has(build) }
 
-  claim something_fits(component_count, rest)
+  claim something_fits(product, rest)
 
   prove every shift: Costs {
-    if singles_out(shift, component_count, others, suspects[at].flags) {
-      singles_out(shift, component_count, others, suspects[last].flags)
+    if singles_out(shift, product, others, suspects[at].flags) {
+      singles_out(shift, product, others, suspects[last].flags)
     }
   } by {
-    only_one_term(multiples.numerators, sizes_under(shift, suspects[..last]), at, last)
+    only_one_term(multiples.numerators, sizes_under(product, shift, suspects[..last]), at, last)
 
     // Without this step the proof takes a long search.
-    prove size_under(shift, suspects[last].flags) * multiples.denominator
-      == multiples.numerators[at] * size_under(shift, suspects[at].flags)
+    prove size_under(product, shift, suspects[last].flags) * multiples.denominator
+      == multiples.numerators[at] * size_under(product, shift, suspects[at].flags)
   }
 
-  independence.open_build_fits(component_count, others, suspects[last], rest)
+  independence.open_build_fits(product, others, suspects[last], rest)
 }
 
-proof fn pair_is_minimal(component_count: ComponentCount, pair: [Build]) {
+proof fn pair_is_minimal(product: Product, pair: [Build]) {
   require pair.size == 2, is_remeasured(pair[0], pair[1])
-  claim is_minimal_conflict(component_count, pair)
+  claim is_minimal_conflict(product, pair)
 
-  one_build_fits(component_count, pair[0])
-  one_build_fits(component_count, pair[1])
+  one_build_fits(product, pair[0])
+  one_build_fits(product, pair[1])
 }
 
 // Whether each build that lacks just this flag of `on` gives it the cost that its first pair does.
@@ -135,28 +140,21 @@ spec fn agrees_with_first(
   }
 }
 
-proof fn simpler_builds_fit(
-  component_count: Int,
-  measured: [Build],
-  sorted: [Build],
-  group: [Build],
-) {
+proof fn simpler_builds_fit(product: Product, measured: [Build], sorted: [Build], group: [Build]) {
   require every build in measured { sorted.has(build) }
   require every j in 0..sorted.size {
     every i in 0..j { sorted[i].flags.count() <= sorted[j].flags.count() }
   }
 
-  require any at in 0..sorted.size { is_first_conflict(component_count, sorted, at, group) }
-  claim every build in group {
-    something_fits(component_count, simpler_than(build, measured))
-  } by {
+  require any at in 0..sorted.size { is_first_conflict(product, sorted, at, group) }
+  claim every build in group { something_fits(product, simpler_than(build, measured)) } by {
     prove every at in 0..sorted.size {
-      if is_first_conflict(component_count, sorted, at, group) {
-        something_fits(component_count, simpler_than(build, measured))
+      if is_first_conflict(product, sorted, at, group) {
+        something_fits(product, simpler_than(build, measured))
       }
     } by {
       prove build.flags.count() <= sorted[at].flags.count()
-      builds.fewer_builds_fit(component_count, sorted[..at], simpler_than(build, measured))
+      builds.fewer_builds_fit(product, sorted[..at], simpler_than(build, measured))
     }
   }
 }

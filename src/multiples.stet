@@ -1,9 +1,9 @@
 // Writes a row as a sum of multiples of others, and proves that a build that isn't open is one.
-import ./builds { Build, Costs, are_weights_of, is_contradiction, size_under }
+import ./builds { Build, Costs, is_contradiction, size_under }
 import ./determinants { Row }
-import ./flags { ComponentCount }
 import ./independence { is_open, singles_out }
 import ./linear { Assignment, Solutions, dot, dot_before, dot_is_linear, item, mix }
+import ./product { Product, are_weights_of }
 
 // Finds the multiples of the rows that add up to the target. There's an equation for each column.
 // If there are no such multiples, the result means nothing.
@@ -180,27 +180,29 @@ pub proof fn only_one_term(a: [Int], b: [Int], at: Int, end: Int) {
 }
 
 // Whether there's a row of weights for each build.
-pub spec fn are_rows_of(rows: [Row], builds: [Build], component_count: ComponentCount) -> Bool {
+pub spec fn are_rows_of(product: Product, rows: [Row], builds: [Build]) -> Bool {
   rows.size == builds.size
-    and every at in 0..rows.size { are_weights_of(rows[at], builds[at].flags, component_count) }
+    and every at in 0..rows.size { are_weights_of(product, rows[at], builds[at].flags) }
 }
 
-pub proof fn multiples_exist(component_count: ComponentCount, suspects: [Build], rows: [Row]) {
-  require is_contradiction(component_count, suspects), are_rows_of(rows, suspects, component_count)
+pub proof fn multiples_exist(product: Product, suspects: [Build], rows: [Row]) {
+  require is_contradiction(product, suspects), are_rows_of(product, rows, suspects)
 
   spec last = suspects.size - 1
   claim any multiples: Assignment {
-    add_up(multiples, rows[..last], rows[last], component_count + 1)
+    add_up(multiples, rows[..last], rows[last], product.term_count() + 1)
   }
 
-  if is_open(component_count, suspects[..last], suspects[last].flags) {
-    independence.open_build_fits(component_count, suspects[..last], suspects[last], suspects)
+  if is_open(product, suspects[..last], suspects[last].flags) {
+    independence.open_build_fits(product, suspects[..last], suspects[last], suspects)
   }
 
   prove every x: Assignment { not separates(x, rows[..last], rows[last]) } by {
-    if x.numerators.size == component_count + 1 {
-      prove every at in 0..rows.size { x.sum(rows[at]) == size_under(x, suspects[at].flags) } by {
-        builds.weights_give_size(rows[at], suspects[at].flags, component_count)
+    if x.numerators.size == product.term_count() + 1 {
+      prove every at in 0..rows.size {
+        x.sum(rows[at]) == size_under(product, x, suspects[at].flags)
+      } by {
+        builds.weights_give_size(product, rows[at], suspects[at].flags)
       }
     }
   }
@@ -209,46 +211,41 @@ pub proof fn multiples_exist(component_count: ComponentCount, suspects: [Build],
 }
 
 // Whether, under any costs, the last suspect's size is the sum of these multiples of the others'.
-pub spec fn is_dependency(multiples: Assignment, component_count: Int, suspects: [Build]) -> Bool {
+pub spec fn is_dependency(multiples: Assignment, product: Product, suspects: [Build]) -> Bool {
   suspects.size == multiples.numerators.size + 1 and every costs: Costs {
-    if costs.numerators.size == component_count + 1 {
-      dot(multiples.numerators, sizes_under(costs, suspects[..suspects.size - 1]))
-        == size_under(costs, suspects[suspects.size - 1].flags) * multiples.denominator
+    if costs.numerators.size == product.term_count() + 1 {
+      dot(multiples.numerators, sizes_under(product, costs, suspects[..suspects.size - 1]))
+        == size_under(product, costs, suspects[suspects.size - 1].flags) * multiples.denominator
     }
   }
 }
 
-pub spec fn sizes_under(costs: Costs, builds: [Build]) -> [Int] {
-  builds.map(build => size_under(costs, build.flags))
+pub spec fn sizes_under(product: Product, costs: Costs, builds: [Build]) -> [Int] {
+  builds.map(build => size_under(product, costs, build.flags))
 }
 
-pub proof fn sizes_add_up(
-  multiples: Assignment,
-  component_count: ComponentCount,
-  suspects: [Build],
-  rows: [Row],
-) {
+pub proof fn sizes_add_up(multiples: Assignment, product: Product, suspects: [Build], rows: [Row]) {
   spec last = suspects.size - 1
 
-  require last >= 0, are_rows_of(rows, suspects, component_count)
-  require add_up(multiples, rows[..last], rows[last], component_count + 1)
+  require last >= 0, are_rows_of(product, rows, suspects)
+  require add_up(multiples, rows[..last], rows[last], product.term_count() + 1)
 
-  claim is_dependency(multiples, component_count, suspects)
+  claim is_dependency(multiples, product, suspects)
 
   prove every costs: Costs {
-    if costs.numerators.size == component_count + 1 {
-      dot(multiples.numerators, sizes_under(costs, suspects[..last]))
-        == size_under(costs, suspects[last].flags) * multiples.denominator
+    if costs.numerators.size == product.term_count() + 1 {
+      dot(multiples.numerators, sizes_under(product, costs, suspects[..last]))
+        == size_under(product, costs, suspects[last].flags) * multiples.denominator
     }
   } by {
     prove every at in 0..rows.size {
-      costs.sum(rows[at]) == size_under(costs, suspects[at].flags)
+      costs.sum(rows[at]) == size_under(product, costs, suspects[at].flags)
     } by {
-      builds.weights_give_size(rows[at], suspects[at].flags, component_count)
+      builds.weights_give_size(product, rows[at], suspects[at].flags)
     }
 
-    sums_add_up(multiples, rows[..last], rows[last], costs.numerators, component_count + 1)
-    prove rows[..last].map(row => dot_before(row, costs.numerators, component_count + 1))
-      == sizes_under(costs, suspects[..last])
+    sums_add_up(multiples, rows[..last], rows[last], costs.numerators, product.term_count() + 1)
+    prove rows[..last].map(row => dot_before(row, costs.numerators, product.term_count() + 1))
+      == sizes_under(product, costs, suspects[..last])
   }
 }

@@ -11,6 +11,11 @@ import ./src/flags
 import ./src/fraction
 import ./src/linear { Solutions, item }
 import ./src/product
+import ./src/interactions
+
+pub type TooFewFlags = interactions.TooFewFlags
+
+pub type Interaction = interactions.Interaction
 
 pub type Build = builds.Build
 pub type ByteCount = builds.ByteCount

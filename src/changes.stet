@@ -1,6 +1,6 @@
 // Guesses at a small conflict, by comparing builds that are nearly alike.
 //
-// The flags that two builds share drop out of the difference between their sizes. So a conflict
+// The terms that two builds share drop out of the difference between their sizes. So a conflict
 // among small changes takes only a few builds, however many flags those builds have.
 import ./builds { Build }
 import ./linear { Solutions }

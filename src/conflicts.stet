@@ -49,9 +49,9 @@ pub fn explain(product: Product, measured: [Build]) -> Conflict {
 
   // Builds with few flags go first, since they tend to explain each other in small groups.
   simplest_first = measured.sorted_by(build => (build.flags.count(), build.flags.mask))
-  if flag_with_two_costs(simplest_first) is some(square) {
+  if flag_with_two_costs(product, simplest_first) is some(square) {
     prove every flag in 0..128 {
-      if is_square(square, flag) { is_minimal_conflict(product, square) }
+      if is_square(product, square, flag) { is_minimal_conflict(product, square) }
     } by {
       square_is_minimal(product, square, flag)
     }
@@ -112,40 +112,49 @@ fn remeasured_pairs(measured: [Build]) -> List<List<Build>> {
   pairs.values()
 }
 
-// Looks for two pairs of builds that each differ by just the same flag, and disagree on its cost.
+// Turning on one flag, and whether that switches each interaction. It always adds the same costs.
+data Step { flag: Int, switches: List<Bool> }
+
+// Looks for two pairs of builds that each differ by just the same step, and disagree on its cost.
 // That's how two interacting components usually show, and no three flag sets can conflict.
-fn flag_with_two_costs(measured: [Build]) -> List<Build>? {
+fn flag_with_two_costs(product: Product, measured: [Build]) -> List<Build>? {
   proved require not has_remeasured_set(measured)
-  claim if result is none { not has_square(measured) }
+  claim if result is none { not has_square(product, measured) }
   claim if result is some(group) {
-    (any flag in 0..128 { is_square(group, flag) }) and every build in group { measured.has(build) }
+    (any flag in 0..128 { is_square(product, group, flag) })
+      and every build in group { measured.has(build) }
   }
 
   by_flags = Map<Flags, Build>.of(measured, build => (build.flags, build))
-  var first_pairs = Map<Int, (Build, Build)>()
+  var first_pairs = Map<Step, (Build, Build)>()
   for at, on in measured {
-    invariant every flag, pair in first_pairs {
-      measured.has(pair.0) and measured.has(pair.1) and adds_flag(pair.0, pair.1, flag)
+    invariant every step, pair in first_pairs {
+      measured.has(pair.0) and measured.has(pair.1) and takes_step(product, pair.0, pair.1, step)
     }
 
     invariant every seen in measured[..at] {
-      every flag in 0..128 { agrees_with_first(first_pairs, measured, seen, flag) }
+      every flag in 0..128 {
+        agrees_with_first(product, first_pairs, measured, seen, flag)
+      }
     }
 
     enabled = on.flags.list()
     for done, flag in enabled {
       invariant every seen in measured[..at] {
-        every other in 0..128 { agrees_with_first(first_pairs, measured, seen, other) }
+        every other in 0..128 {
+          agrees_with_first(product, first_pairs, measured, seen, other)
+        }
       }
 
       invariant every other in enabled[..done] {
-        agrees_with_first(first_pairs, measured, on, other)
+        agrees_with_first(product, first_pairs, measured, on, other)
       }
 
       off = by_flags.get(on.flags.without(flag)) else continue
-      (first_off, first_on) = first_pairs.get_or_insert(flag, (off, on))
+      step = Step { flag, switches: product.switches(off.flags, on.flags) }
+      (first_off, first_on) = first_pairs.get_or_insert(step, (off, on))
       if on.bytes - off.bytes != first_on.bytes - first_off.bytes {
-        prove is_square([first_off, first_on, off, on], flag)
+        prove is_square(product, [first_off, first_on, off, on], flag)
         return [first_off, first_on, off, on]
       }
     }
@@ -216,8 +225,8 @@ pub spec fn Conflict.is_preferred_in(self, product: Product, measured: [Build]) 
   }
 
   @groups.size == 1
-    and if has_square(measured) {
-      any flag in 0..128 { is_square(@groups[0], flag) }
+    and if has_square(product, measured) {
+      any flag in 0..128 { is_square(product, @groups[0], flag) }
     } else {
       has_fewest_flags(product, @groups[0], measured) or any larger: Group {
         larger.builds.size > @groups[0].size
@@ -263,9 +272,10 @@ spec fn is_first_pair(pair: [Build], measured: [Build]) -> Bool {
 
 spec data Square { builds: List<Build>, flag: Int }
 
-spec fn has_square(measured: [Build]) -> Bool {
+spec fn has_square(product: Product, measured: [Build]) -> Bool {
   any square: Square {
-    is_square(square.builds, square.flag) and every build in square.builds { measured.has(build) }
+    is_square(product, square.builds, square.flag)
+      and every build in square.builds { measured.has(build) }
   }
 }
 

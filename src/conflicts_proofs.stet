@@ -126,16 +126,23 @@ proof fn pair_is_minimal(product: Product, pair: [Build]) {
   one_build_fits(product, pair[1])
 }
 
-// Whether each build that lacks just this flag of `on` gives it the cost that its first pair does.
+spec fn takes_step(product: Product, off: Build, on: Build, step: Step) -> Bool {
+  adds_flag(off, on, step.flag) and step.switches == product.switches(off.flags, on.flags)
+}
+
+// Whether each build that lacks just this flag of `on` gives that step the cost that its first pair
+// does.
 spec fn agrees_with_first(
-  first_pairs: Map<Int, (Build, Build)>,
+  product: Product,
+  first_pairs: Map<Step, (Build, Build)>,
   measured: [Build],
   on: Build,
   flag: Int,
 ) -> Bool {
   every off in measured {
     if adds_flag(off, on, flag) {
-      first_pairs.get(flag) is some(first) and first.1.bytes - first.0.bytes == on.bytes - off.bytes
+      first_pairs.get(Step { flag, switches: product.switches(off.flags, on.flags) }) is some(first)
+        and first.1.bytes - first.0.bytes == on.bytes - off.bytes
     }
   }
 }

@@ -1,22 +1,43 @@
 // What a product's sizes are made of: a base cost, and a cost for each term that's on.
 import ./flags { ComponentCount, Flags }
+import ./interactions { Interaction }
 
-// Its terms are its flags.
-pub data Product { component_count: ComponentCount }
+// Its terms are its flags, and then its interactions.
+pub data Product { component_count: ComponentCount, interactions: List<Interaction> = [] }
 
-pub fn Product.term_count(self) -> Size { @component_count }
+// An interaction that's declared twice is still one term. As two, neither would have a known cost.
+pub fn Product.new(component_count: ComponentCount, declared: [Interaction]) -> Product {
+  claim result.component_count == component_count
+  claim every interaction: Interaction {
+    result.interactions.has(interaction) == declared.has(interaction)
+  }
+
+  claim result.interactions.all_distinct(interaction => interaction)
+
+  Product { component_count, interactions: Set.of(declared).keys() }
+}
+
+pub fn Product.term_count(self) -> Size { @component_count + @interactions.size }
 
 // Returns how many times each cost counts toward the size of a build with these flags. The base
 // cost is first.
 pub fn Product.weights_of(self, enabled: Flags) -> List<Int> {
   claim are_weights_of(self, result, enabled)
 
-  List.filled_by(@component_count + 1, at => Int(at == 0 or enabled.has(at - 1)))
+  var weights = List.filled_by(@component_count + 1, at => Int(at == 0 or enabled.has(at - 1)))
+  for interaction in @interactions { weights.push(Int(interaction.counts_in(enabled))) }
+  weights
+}
+
+// Returns, for each interaction, whether it counts in just one of two builds.
+pub fn Product.switches(self, off: Flags, on: Flags) -> List<Bool> {
+  @interactions.map(interaction => interaction.counts_in(off) != interaction.counts_in(on))
 }
 
 // Whether a term's cost counts in a build with these flags.
 pub spec fn Product.is_on(self, term: Int, enabled: Flags) -> Bool {
-  0 <= term < @component_count and enabled.has(term)
+  if term < @component_count { return enabled.has(term) }
+  @interactions.get(term - @component_count) is some(interaction) and interaction.counts_in(enabled)
 }
 
 pub spec fn are_weights_of(product: Product, weights: [Int], enabled: Flags) -> Bool {

@@ -12,16 +12,31 @@ pub spec fn adds_flag(off: Build, on: Build, flag: Int) -> Bool {
   0 <= flag < 128 and on.flags.has(flag) and off.flags == on.flags.without(flag)
 }
 
-// Whether these are two pairs of builds that differ by just this flag, and disagree on its cost.
-pub spec fn is_square(group: [Build], flag: Int) -> Bool {
+// Whether these are two pairs of builds that differ by just this flag, and disagree on what it adds
+// though it switches the same interactions in both.
+pub spec fn is_square(product: Product, group: [Build], flag: Int) -> Bool {
   group.size == 4
     and adds_flag(group[0], group[1], flag)
     and adds_flag(group[2], group[3], flag)
+    and switches_alike(product, group[0], group[1], group[2], group[3])
     and group[1].bytes - group[0].bytes != group[3].bytes - group[2].bytes
 }
 
+pub spec fn switches_alike(
+  product: Product,
+  off: Build,
+  on: Build,
+  other_off: Build,
+  other_on: Build,
+) -> Bool {
+  every interaction in product.interactions {
+    (interaction.counts_in(off.flags) != interaction.counts_in(on.flags))
+      == (interaction.counts_in(other_off.flags) != interaction.counts_in(other_on.flags))
+  }
+}
+
 pub proof fn square_is_minimal(product: Product, group: [Build], flag: Int) {
-  require is_square(group, flag), group[1].flags != group[3].flags
+  require is_square(product, group, flag), group[1].flags != group[3].flags
   require every build in group { build.flags.is_within(product.component_count) }
   claim is_minimal_conflict(product, group)
 

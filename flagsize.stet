@@ -1,7 +1,8 @@
 // Works out how big a build will be from the builds that have been measured.
 //
-// A build's size is taken to be a base cost plus one cost for each enabled flag. A cost may be
-// negative or a fraction. All arithmetic is exact, so nothing is estimated, rounded or averaged.
+// A build's size is taken to be a base cost plus one cost for each enabled flag, and one for each
+// declared interaction that counts in it. A cost may be negative or a fraction. All arithmetic is
+// exact, so nothing is estimated, rounded or averaged.
 
 pub module
 
@@ -9,13 +10,10 @@ import ./src/builds { fits, nothing_fits, same_size, size_under, solve }
 import ./src/conflicts
 import ./src/flags
 import ./src/fraction
+import ./src/input
+import ./src/interactions
 import ./src/linear { Solutions, item }
 import ./src/product
-import ./src/interactions
-
-pub type TooFewFlags = interactions.TooFewFlags
-
-pub type Interaction = interactions.Interaction
 
 pub type Build = builds.Build
 pub type ByteCount = builds.ByteCount
@@ -23,6 +21,8 @@ pub type ComponentCount = flags.ComponentCount
 pub type Conflict = conflicts.Conflict
 pub type Flags = flags.Flags
 pub type Fraction = fraction.Fraction
+pub type Interaction = interactions.Interaction
+pub type TooFewFlags = interactions.TooFewFlags
 pub type UnknownFlag = flags.UnknownFlag
 
 // What the measurements say about the size of a build.
@@ -33,7 +33,8 @@ pub type Answer =
   // the product's real sizes aren't additive, though no measurement shows it yet.
   | impossible(Fraction)
   // They disagree. Measuring a build with these flags would settle it. They're the flags that were
-  // asked about, less those whose own costs are known.
+  // asked about, less those whose own costs are known and that are in no interaction whose cost is
+  // open.
   | measure(Flags)
 
 pub Answer is Shown {
@@ -87,10 +88,49 @@ pub fn fit(component_count: ComponentCount, measured: [Build]) -> Model
   }
 
   for build in measured { build.flags.check_within(component_count) }
+  fit_product(Product { component_count }, measured)
+}
 
-  product = Product { component_count }
+// Fits costs as `fit` does, with one more for each interaction. Those may overlap, be in any order
+// and repeat. It's a call of its own so that callers of `fit` needn't handle `TooFewFlags`.
+pub fn fit_with(
+  component_count: ComponentCount,
+  measured: [Build],
+  declared: [Interaction],
+) -> Model fails UnknownFlag | TooFewFlags | Conflict {
+  spec product = Product(component_count, declared)
+  spec is_valid = input.is_valid(component_count, measured, declared)
+
+  claim never panics except ["deep recursion"]
+  claim terminates
+  claim (fails UnknownFlag(_) or fails TooFewFlags(_)) == not is_valid
+  claim if fails UnknownFlag(unknown) {
+    input.names_unknown_flag(unknown, component_count, measured, declared)
+  }
+
+  claim if fails TooFewFlags(too_few) { input.names_too_few(too_few, component_count, declared) }
+  claim (fails Conflict(_)) == (is_valid and nothing_fits(product, measured))
+  claim if fails Conflict(conflict) {
+    conflict.is_real_in(product, measured)
+      and conflict.has_every_remeasured_set(measured)
+      and conflict.is_preferred_in(product, measured)
+  }
+
+  claim if succeeds {
+    result.component_count == component_count
+      and result.product == product
+      and every costs: Costs { result.allows(costs) == fits(costs, product, measured) }
+  }
+
+  input.check(component_count, measured, declared)
+  fit_product(Product(component_count, declared), measured)
+}
+
+fn fit_product(take product: Product, measured: [Build]) -> Model fails Conflict {
+  proved require every build in measured { build.flags.is_within(product.component_count) }
+
   match solve(product, measured) {
-    :solved(solutions) => Model { component_count, product, solutions }
+    :solved(solutions) => Model { component_count: product.component_count, product, solutions }
     :contradiction(_) => fail conflicts.explain(product, measured)
   }
 }
@@ -148,8 +188,8 @@ pub fn Model.size_of(self, enabled: Flags) -> Answer fails UnknownFlag {
   :impossible(bytes)
 }
 
-// Returns the bytes that a flag adds to any build, or none if the measurements leave that open.
-// For the base cost, ask for the size of `Flags {}`.
+// Returns the bytes that a flag adds to any build, apart from its interactions, or none if the
+// measurements leave that open. For the base cost, ask for the size of `Flags {}`.
 pub fn Model.cost_of(self, flag: Int) -> Fraction? fails UnknownFlag {
   claim never panics except [fraction.divide_exactly, "deep recursion"]
   claim terminates
@@ -182,10 +222,10 @@ fn Model.without_known_costs(self, enabled: Flags) -> Flags {
   var missing = enabled
   for flag in 0..@component_count {
     invariant every other in 0..128 {
-      missing.has(other) == (enabled.has(other) and not (other < flag and @fixes_cost(other)))
+      missing.has(other) == (enabled.has(other) and not (other < flag and @fixes_all_costs(other)))
     }
 
-    if @solutions.determines(flag + 1) { missing = missing.without(flag) }
+    if @knows_all_costs(flag) { missing = missing.without(flag) }
   }
 
   prove every a: Costs {
@@ -201,9 +241,23 @@ fn Model.without_known_costs(self, enabled: Flags) -> Flags {
   missing
 }
 
+// Returns true if a flag's own cost is known, and so is that of each interaction that it's in.
+fn Model.knows_all_costs(self, flag: Int) -> Bool {
+  proved require 0 <= flag < @component_count
+  claim result == @fixes_all_costs(flag)
+
+  for at, interaction in @product.interactions {
+    if interaction.flags().has(flag) and not @solutions.determines(@component_count + at + 1) {
+      return false
+    }
+  }
+
+  @solutions.determines(flag + 1)
+}
+
 // The claims above are written in these terms, and in those at the end of src/builds.stet.
 
-// A base cost and a cost for each flag, which only claims can name.
+// A base cost and a cost for each flag and each interaction, which only claims can name.
 pub type Costs = builds.Costs
 
 // What those costs are for. It's only public so that claims can name it.
@@ -237,12 +291,19 @@ pub spec fn Model.settles(self, missing: Flags, enabled: Flags) -> Bool {
   }
 }
 
-// Whether `missing` has just those flags of `enabled` whose own costs aren't known.
+// Whether `missing` has just those flags of `enabled` that have a part in a cost that isn't known.
 pub spec fn Model.are_open_flags(self, missing: Flags, enabled: Flags) -> Bool {
   every flag in 0..128 {
-    missing.has(flag) == (enabled.has(flag) and not @fixes_cost(flag))
+    missing.has(flag) == (enabled.has(flag) and not @fixes_all_costs(flag))
   }
 }
 
 // Whether all of the cost assignments that fit give this flag the same cost.
 pub spec fn Model.fixes_cost(self, flag: Int) -> Bool { @solutions.fixes(flag + 1) }
+
+// Whether they also agree on the cost of each interaction that it's in.
+pub spec fn Model.fixes_all_costs(self, flag: Int) -> Bool {
+  @fixes_cost(flag) and every at, interaction in @product.interactions {
+    if interaction.flags().has(flag) { @solutions.fixes(@component_count + at + 1) }
+  }
+}

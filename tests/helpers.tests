@@ -1,5 +1,14 @@
-import flagsize { Build, ByteCount, Flags, Model }
+import flagsize { Build, ByteCount, Flags, Interaction, Model }
 
 pub fn build(flags: [Int], bytes: ByteCount) -> Build { Build { flags: Flags.of(flags), bytes } }
 
 pub fn answer(model: Model, flags: [Int]) -> Text { "{model.size_of(Flags.of(flags))}" }
+
+pub fn shared_by(flags: [Int]) -> Interaction { :shared(Flags.of(flags)) }
+
+pub fn joint(flags: [Int]) -> Interaction { :joint(Flags.of(flags)) }
+
+// The base and each of three flags alone.
+pub fn singles() -> List<Build> {
+  [build([], 1000), build([0], 1200), build([1], 1300), build([2], 1030)]
+}

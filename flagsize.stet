@@ -22,6 +22,7 @@ pub type Conflict = conflicts.Conflict
 pub type Flags = flags.Flags
 pub type Fraction = fraction.Fraction
 pub type Interaction = interactions.Interaction
+pub type NotDeclared = interactions.NotDeclared
 pub type TooFewFlags = interactions.TooFewFlags
 pub type UnknownFlag = flags.UnknownFlag
 
@@ -214,6 +215,28 @@ pub fn Model.cost_of(self, flag: Int) -> Fraction? fails UnknownFlag {
   @solutions.value_at(flag + 1)
 }
 
+// Returns the bytes that an interaction adds to a build in which it counts, or none if the
+// measurements leave that open.
+pub fn Model.cost_of_interaction(self, interaction: Interaction) -> Fraction? fails NotDeclared {
+  claim never panics except [fraction.divide_exactly, "deep recursion"]
+  claim terminates
+  claim succeeds == @product.interactions.has(interaction)
+  claim if fails not_declared { not_declared.interaction == interaction }
+  claim if succeeds and @product.interactions.find(interaction) is some(at) {
+    (result is not none) == @fixes_interaction(at)
+      and if result is some(cost) {
+        every costs: Costs {
+          if @allows(costs) {
+            cost.equals(item(costs.numerators, @component_count + at + 1), costs.denominator)
+          }
+        }
+      }
+  }
+
+  at = @product.interactions.find(interaction) else fail NotDeclared { interaction }
+  @solutions.value_at(@component_count + at + 1)
+}
+
 // The two sets' sizes differ by a known amount, so measuring either one gives the other's.
 fn Model.without_known_costs(self, enabled: Flags) -> Flags {
   proved require enabled.is_within(@component_count)
@@ -301,9 +324,14 @@ pub spec fn Model.are_open_flags(self, missing: Flags, enabled: Flags) -> Bool {
 // Whether all of the cost assignments that fit give this flag the same cost.
 pub spec fn Model.fixes_cost(self, flag: Int) -> Bool { @solutions.fixes(flag + 1) }
 
-// Whether they also agree on the cost of each interaction that it's in.
+// Whether they all give the same cost to the product's interaction at this position.
+pub spec fn Model.fixes_interaction(self, at: Int) -> Bool {
+  @solutions.fixes(@component_count + at + 1)
+}
+
+// Whether they agree on a flag's cost, and on that of each interaction that it's in.
 pub spec fn Model.fixes_all_costs(self, flag: Int) -> Bool {
   @fixes_cost(flag) and every at, interaction in @product.interactions {
-    if interaction.flags().has(flag) { @solutions.fixes(@component_count + at + 1) }
+    if interaction.flags().has(flag) { @fixes_interaction(at) }
   }
 }

@@ -26,6 +26,13 @@ pub TooFewFlags is Shown {
   }
 }
 
+// An interaction that was asked about, but that the model wasn't fitted with.
+pub data NotDeclared { interaction: Interaction }
+
+pub NotDeclared is Shown {
+  fn text(self) -> Text { "{@interaction} wasn't declared" }
+}
+
 pub fn Interaction.flags(self) -> Flags {
   match self {
     :shared(flags) | :joint(flags) => flags

@@ -1,5 +1,7 @@
 // Sizes, costs and conflicts when interactions are declared.
-import flagsize { Build, Conflict, Flags, Interaction, TooFewFlags, UnknownFlag, fit, fit_with }
+import flagsize {
+  Build, Conflict, Flags, Interaction, NotDeclared, TooFewFlags, UnknownFlag, fit, fit_with,
+}
 import ./helpers { answer, build, joint, shared_by, singles }
 
 // Flags 0 and 1 are 150 bytes smaller together than apart.
@@ -13,18 +15,21 @@ test "builds conflict while their interaction isn't declared" {
 
 test "a joint interaction counts when all of its flags are on, however often it's declared" {
   model = fit_with(3, overlapping(), List.filled(each(1, 2), joint([0, 1])))
+  expect model.cost_of_interaction(joint([0, 1]))?.to_int() == -150
   expect model.cost_of(0)?.to_int() == 200
   expect answer(model, [0, 1, 2]) == "1,380 bytes"
 }
 
 test "a shared interaction counts once, and isn't part of its flags' own costs" {
   model = fit_with(3, overlapping(), [shared_by([0, 1])])
+  expect model.cost_of_interaction(shared_by([0, 1]))?.to_int() == 150
   expect model.cost_of(0)?.to_int() == 50 and model.cost_of(1)?.to_int() == 150
   expect answer(model, [0, 1, 2]) == "1,380 bytes"
 }
 
 test "a size can be known while two interactions can't be told apart" {
   model = fit_with(3, overlapping(), [shared_by([0, 1]), joint([0, 1])])
+  expect model.cost_of_interaction(each(shared_by([0, 1]), joint([0, 1]))) is none
   expect model.cost_of(0) is none and model.cost_of(1) is none
   expect model.cost_of(2)?.to_int() == 30
   expect answer(model, [0, 1, 2]) == "1,380 bytes"
@@ -35,6 +40,7 @@ test "a flag stays in what to measure while its interaction's cost is open" {
 
   model = fit_with(3, singles(), [joint([0, 1])])
   expect model.cost_of(0)?.to_int() == 200
+  expect model.cost_of_interaction(joint([0, 1])) is none
   expect answer(model, [0, 2]) == "1,230 bytes"
   expect answer(model, [0, 1, 2]) == `unknown until {0, 1} is measured`
 
@@ -54,6 +60,7 @@ test "three flags can share a library, which glue code wouldn't explain" {
     build([0, 1], 1800),
   ]
   model = fit_with(3, measured, [shared_by([0, 1, 2])])
+  expect model.cost_of_interaction(shared_by([0, 1, 2]))?.to_int() == 500
   expect answer(model, [1, 2]) == "2,000 bytes" and answer(model, [0, 1, 2]) == "2,100 bytes"
   expect fit_with(3, measured, [joint([0, 1, 2])]) fails Conflict(conflict)
     and conflict.groups == [measured[..3] + [measured[4]]]
@@ -89,6 +96,18 @@ test "interactions are checked in the order given, ahead of builds" {
   expect fit_with(3, measured, [lone, unknown]) fails TooFewFlags { interaction: lone }
   expect fit_with(3, measured, [joint([0, 1])]) fails UnknownFlag { flag: 5, component_count: 3 }
 }
+
+test "only a declared interaction has a cost" {
+  model = fit_with(3, singles(), [joint([0, 1])])
+  interaction = each(shared_by([0, 1]), joint([0, 1, 2]), joint([0]), joint([0, 5]))
+  expect model.cost_of_interaction(interaction) fails NotDeclared { interaction }
+  expect fit(3, singles()).cost_of_interaction(joint([0, 1])) fails NotDeclared { .. }
+
+  // Its cost comes just after the flags', but it isn't one more flag.
+  expect model.cost_of(3) fails UnknownFlag { flag: 3, component_count: 3 }
+}
+
+expect "{NotDeclared { interaction: shared_by([0, 1]) }}" == `shared {0, 1} wasn't declared`
 
 // This only compiles while `fit` has no other failure.
 fn fit_as_before(measured: [Build]) -> Text fails UnknownFlag | Conflict {

@@ -1,6 +1,7 @@
 // All 128 components, with dense builds, whose elimination outgrows every fixed-width integer.
-import flagsize { Build, Conflict, Flags, fit }
+import flagsize { Build, Conflict, Flags, fit, fit_with }
 import random
+import ./helpers { joint, shared_by }
 
 // Returns builds with about half of the flags on, whose sizes follow hidden costs of up to 2^55.
 fn dense_builds(count: Size) -> List<Build> {
@@ -117,6 +118,22 @@ test "an interaction between an edition and a bundle is shown in a few builds" {
   expect fit(128, singles + [base, edition, bundled]) fails Conflict(conflict)
     and conflict.groups[0].size == 5
     and conflict.groups == [[base, singles[126], singles[127], edition, bundled]]
+}
+
+// The bundle also switches an interaction that's declared, whose cost one more build gives. Without
+// counting that, the first change that seemed to contradict the others would be no conflict.
+test "an interaction with a bundle is still shown in a few builds when others are declared" {
+  set_time_limit(120s)
+  singles = List.filled_by(128, flag => Build { flags: Flags.of([flag]), bytes: 1010 })
+  base = Build { flags: Flags {}, bytes: 1000 }
+  pair = Build { flags: Flags.of([126, 127]), bytes: 1025 }
+  other_pair = Build { flags: Flags.of([0, 1]), bytes: 1017 }
+  edition = Build { flags: Flags.of(List.filled_by(126, flag => flag)), bytes: 2257 }
+  bundled = Build { flags: Flags.of(List.filled_by(128, flag => flag)), bytes: 2275 }
+
+  measured = singles + [base, pair, other_pair, edition, bundled]
+  expect fit_with(128, measured, [joint([126, 127]), shared_by([0, 1])]) fails Conflict(conflict)
+    and conflict.groups == [[base, pair, edition, bundled]]
 }
 
 // There are more builds than each one is compared with.

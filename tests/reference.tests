@@ -1,5 +1,5 @@
 // Compares the package with the textbook's tests of rank, which share none of its code.
-import flagsize { Build, Conflict, Flags, Model, fit }
+import flagsize { Build, Conflict, Flags, Fraction, Interaction, Model, fit, fit_with }
 import random
 import u128 { U128 }
 
@@ -21,84 +21,129 @@ fn rank(take rows: List<List<Int>>) -> Int {
 
 const most_components = 12
 
-fn row_of(flags: Flags) -> List<Int> {
-  List.filled_by(most_components, flag => Int((flags.mask.low >> flag) & 1)) + [1]
+fn counts(interaction: Interaction, enabled: Flags) -> Bool {
+  match interaction {
+    :shared(flags) => flags.list().any(flag => enabled.has(flag))
+    :joint(flags) => flags.list().all(flag => enabled.has(flag))
+  }
 }
 
-fn flag_rows(builds: [Build]) -> List<List<Int>> { builds.map(build => row_of(build.flags)) }
-
-fn full_rows(builds: [Build]) -> List<List<Int>> {
-  builds.map(build => row_of(build.flags) + [build.bytes])
+// The columns are the flags, the interactions and the base.
+fn row_of(declared: [Interaction], flags: Flags) -> List<Int> {
+  List.filled_by(most_components, flag => Int((flags.mask.low >> flag) & 1))
+    + declared.map(interaction => Int(counts(interaction, flags)))
+    + [1]
 }
 
-fn is_additive(builds: [Build]) -> Bool { rank(full_rows(builds)) == rank(flag_rows(builds)) }
+fn flag_rows(declared: [Interaction], builds: [Build]) -> List<List<Int>> {
+  builds.map(build => row_of(declared, build.flags))
+}
 
-fn is_determined(builds: [Build], row: [Int]) -> Bool {
-  rank(flag_rows(builds) + [copy row]) == rank(flag_rows(builds))
+fn full_rows(declared: [Interaction], builds: [Build]) -> List<List<Int>> {
+  builds.map(build => row_of(declared, build.flags) + [build.bytes])
+}
+
+fn is_additive(declared: [Interaction], builds: [Build]) -> Bool {
+  rank(full_rows(declared, builds)) == rank(flag_rows(declared, builds))
+}
+
+fn is_determined(declared: [Interaction], builds: [Build], row: [Int]) -> Bool {
+  rank(flag_rows(declared, builds) + [copy row]) == rank(flag_rows(declared, builds))
 }
 
 // Whether the builds force this row's total to be `numerator / denominator`.
-fn is_forced(builds: [Build], row: [Int], numerator: Int?, denominator: Int?) -> Bool {
+fn is_forced(
+  declared: [Interaction],
+  builds: [Build],
+  row: [Int],
+  numerator: Int?,
+  denominator: Int?,
+) -> Bool {
   scale = denominator else panic("a small world's denominators are small")
   total = numerator else panic("a small world's numerators are small")
-  rank(full_rows(builds) + [row.map(entry => entry * scale) + [total]]) == rank(full_rows(builds))
+  rank(full_rows(declared, builds) + [row.map(entry => entry * scale) + [total]])
+    == rank(full_rows(declared, builds))
 }
 
 fn flags_of(mask: Int) -> Flags { Flags { mask: U128 { low: u64(mask) } } }
 
-fn check_answers(model: Model, builds: [Build]) {
+fn check_answers(declared: [Interaction], model: Model, builds: [Build]) {
   for build in builds { expect model.size_of(build.flags) == :size(build.bytes) }
 
+  open = declared.filter(interaction => model.cost_of_interaction(interaction) is none)
   for mask in 0..1 << model.component_count {
-    row = row_of(flags_of(mask))
+    row = row_of(declared, flags_of(mask))
     match model.size_of(flags_of(mask)) {
-      :size(bytes) => expect is_forced(builds, row, bytes, 1)
+      :size(bytes) => expect is_forced(declared, builds, row, bytes, 1)
       :impossible(bytes) => {
-        expect is_forced(builds, row, bytes.numerator.to_int(), bytes.denominator.to_int())
+        expect is_forced(
+          declared,
+          builds,
+          row,
+          bytes.numerator.to_int(),
+          bytes.denominator.to_int(),
+        )
         expect bytes.numerator.negative or bytes.denominator.to_int() != 1
       }
       :measure(missing) => {
-        expect not is_determined(builds, row) and not is_determined(builds, row_of(missing))
-        expect is_determined(builds + [Build { flags: missing, bytes: 0 }], row)
+        expect not is_determined(declared, builds, row)
+          and not is_determined(declared, builds, row_of(declared, missing))
+        expect is_determined(declared, builds + [Build { flags: missing, bytes: 0 }], row)
         for flag in 0..model.component_count {
-          is_wanted = (mask >> flag) & 1 == 1 and model.cost_of(flag) is none
+          is_open =
+            model.cost_of(flag) is none or open.any(interaction => interaction.flags().has(flag))
+          is_wanted = (mask >> flag) & 1 == 1 and is_open
           expect missing.has(flag) == is_wanted
         }
       }
     }
   }
 
-  for flag in 0..model.component_count {
-    row = List.filled_by(most_components + 1, at => Int(at == flag))
-    if model.cost_of(flag) is some(cost) {
-      expect is_forced(builds, row, cost.numerator.to_int(), cost.denominator.to_int())
-    } else {
-      expect not is_determined(builds, row)
-    }
+  for flag in 0..model.component_count { check_cost(declared, builds, flag, model.cost_of(flag)) }
+  for at, interaction in declared {
+    check_cost(declared, builds, most_components + at, model.cost_of_interaction(interaction))
   }
 }
 
-fn flag_count(build: Build) -> Int { row_of(build.flags).sum() - 1 }
+fn check_cost(declared: [Interaction], builds: [Build], column: Int, reported: Fraction?) {
+  row = List.filled_by(most_components + declared.size + 1, at => Int(at == column))
+  if reported is some(cost) {
+    expect is_forced(declared, builds, row, cost.numerator.to_int(), cost.denominator.to_int())
+  } else {
+    expect not is_determined(declared, builds, row)
+  }
+}
 
-// Whether two pairs of builds differ by just the same flag, and disagree on its cost.
-fn has_flag_with_two_costs(builds: [Build]) -> Bool {
-  var costs = Map<u64, Int>()
+fn flag_count(build: Build) -> Int { row_of([], build.flags).sum() - 1 }
+
+// Whether two pairs of builds differ by just the same flag, which switches the same interactions in
+// both, and disagree on what it adds.
+fn has_flag_with_two_costs(declared: [Interaction], builds: [Build]) -> Bool {
+  var costs = Map<(u64, List<Interaction>), Int>()
   for on in builds {
     for off in builds {
       bit = on.flags.mask.low ^ off.flags.mask.low
       if bit.count_ones() != 1 or on.flags.mask.low & bit == 0 { continue }
-      if costs.get_or_insert(bit, on.bytes - off.bytes) != on.bytes - off.bytes { return true }
+      switched = declared.filter(other => counts(other, on.flags) and not counts(other, off.flags))
+      if costs.get_or_insert((bit, switched), on.bytes - off.bytes) != on.bytes - off.bytes {
+        return true
+      }
     }
   }
 
   false
 }
 
-fn check_conflict(conflict: Conflict, component_count: Int, builds: [Build]) {
+fn check_conflict(
+  declared: [Interaction],
+  conflict: Conflict,
+  component_count: Int,
+  builds: [Build],
+) {
   for group in conflict.groups {
-    expect group.all(build => builds.has(build)) and not is_additive(group)
-    expect group.size <= component_count + 2
-    for at in 0..group.size { expect is_additive(group[..at] + group[at + 1..]) }
+    expect group.all(build => builds.has(build)) and not is_additive(declared, group)
+    expect group.size <= component_count + declared.size + 2
+    for at in 0..group.size { expect is_additive(declared, group[..at] + group[at + 1..]) }
   }
 
   var remeasured = Set<Flags>()
@@ -113,18 +158,20 @@ fn check_conflict(conflict: Conflict, component_count: Int, builds: [Build]) {
     expect conflict.groups.has([same[0], differing[0]])
   }
 
-  if remeasured.is_empty() { check_preference(conflict.groups[0], builds) }
+  if remeasured.is_empty() { check_preference(declared, conflict.groups[0], builds) }
 }
 
 // The size of the first conflict that turns up when builds are taken with the fewest flags first.
-fn simplest_conflict_size(builds: [Build]) -> Int {
+fn simplest_conflict_size(declared: [Interaction], builds: [Build]) -> Int {
   var kept = List<Build>()
   for build in builds.sorted_by(build => (flag_count(build), build.flags.mask.low)) {
-    if not is_additive(kept + [build]) {
-      return 1 + kept.count(needed => is_additive(kept.filter(other => other != needed) + [build]))
+    if not is_additive(declared, kept + [build]) {
+      return 1 + kept.count(
+        needed => is_additive(declared, kept.filter(other => other != needed) + [build])
+      )
     }
 
-    if not is_determined(kept, row_of(build.flags)) { kept.push(build) }
+    if not is_determined(declared, kept, row_of(declared, build.flags)) { kept.push(build) }
   }
 
   panic("the builds conflict")
@@ -132,26 +179,37 @@ fn simplest_conflict_size(builds: [Build]) -> Int {
 
 // No conflict of the kind that's reported can be made of builds that all have fewer flags, unless
 // the group is smaller than the one that those give.
-fn check_preference(group: [Build], builds: [Build]) {
+fn check_preference(declared: [Interaction], group: [Build], builds: [Build]) {
   simpler = builds.filter(build => group.any(member => flag_count(build) < flag_count(member)))
-  if has_flag_with_two_costs(builds) {
-    expect group.size == 4 and has_flag_with_two_costs(group)
-    expect not has_flag_with_two_costs(simpler)
+  if has_flag_with_two_costs(declared, builds) {
+    expect group.size == 4 and has_flag_with_two_costs(declared, group)
+    expect not has_flag_with_two_costs(declared, simpler)
   } else {
-    simplest_size = simplest_conflict_size(builds)
+    simplest_size = simplest_conflict_size(declared, builds)
     expect group.size <= simplest_size
-    if group.size == simplest_size { expect is_additive(simpler) }
+    if group.size == simplest_size { expect is_additive(declared, simpler) }
   }
 }
 
-fn check(component_count: Int, builds: [Build]) {
-  model = fit(component_count, builds) catch Conflict(conflict) {
-    check_conflict(conflict, component_count, builds)
+fn fit_either(declared: [Interaction], component_count: Int, builds: [Build]) -> Model {
+  if declared.is_empty() {
+    fit(component_count, builds)
+  } else {
+    fit_with(component_count, builds, declared)
+  }
+}
+
+fn check(given: [Interaction], component_count: Int, builds: [Build]) {
+  var declared = List<Interaction>()
+  for interaction in given { declared.push_unique(interaction) }
+
+  model = fit_either(given, component_count, builds) catch Conflict(conflict) {
+    check_conflict(declared, conflict, component_count, builds)
     return
   }
 
-  expect is_additive(builds)
-  check_answers(model, builds)
+  expect is_additive(declared, builds)
+  check_answers(declared, model, builds)
 }
 
 test "every way to measure two components, with sizes up to 2" {
@@ -162,23 +220,32 @@ test "every way to measure two components, with sizes up to 2" {
     }
   }
 
-  check(2, builds)
+  pair = flags_of(3)
+  both = [Interaction.shared(pair), :joint(pair)]
+  check(both.filter(_ => each(false, true)), 2, builds)
 }
 
 type Mask = Int where 0 <= it < 16
 
 test "arbitrary measurements of four components" (measured: List<(Mask, u8)>) {
-  check(4, measured.map(((mask, bytes)) => Build { flags: flags_of(mask), bytes }))
+  check([], 4, measured.map(((mask, bytes)) => Build { flags: flags_of(mask), bytes }))
 }
 
 // Arbitrary sizes soon conflict, so these follow hidden costs, with an occasional slip.
-fn nearly_additive(edit rng: random.Rng, count: Int, build_count: Int) -> List<Build> {
+fn nearly_additive(
+  edit rng: random.Rng,
+  hidden: [Interaction],
+  count: Int,
+  build_count: Int,
+) -> List<Build> {
   costs = List.filled_by(count, _ => rng.below(40) - 10)
+  extras = hidden.map(_ => rng.below(20) - 5)
   var masks = List.filled_by(1 << count, mask => mask), builds = List<Build>()
   rng.shuffle(edit masks)
   for mask in masks.first_items(build_count) {
-    var bytes = 10 * count + Int(rng.below(6) == 0)
+    var bytes = 10 * count + 5 * hidden.size + Int(rng.below(6) == 0)
     for flag, cost in costs { bytes += cost * ((mask >> flag) & 1) }
+    for at, extra in extras { bytes += extra * Int(counts(hidden[at], flags_of(mask))) }
     builds.push(Build { flags: flags_of(mask), bytes })
   }
 
@@ -189,7 +256,7 @@ test "nearly additive measurements of up to six components" (seed: u64) {
   var rng = random.new(seed)
   count = 3 + rng.below(4)
   build_count = rng.below(2 * count + 2)
-  check(count, nearly_additive(edit rng, count, build_count))
+  check([], count, nearly_additive(edit rng, [], count, build_count))
 }
 
 // There are too many questions to ask them all here, so this checks only the conflicts.
@@ -199,11 +266,74 @@ test "conflicts among seven to twelve components" (seed: u64) {
 
   // Some flags are left unused, or else a conflict would nearly always need every build.
   used = count - rng.below(3)
-  builds = nearly_additive(edit rng, used, 2 * used)
+  builds = nearly_additive(edit rng, [], used, 2 * used)
   _ = fit(count, builds) catch Conflict(conflict) {
-    check_conflict(conflict, count, builds)
+    check_conflict([], conflict, count, builds)
     return
   }
 
-  expect is_additive(builds)
+  expect is_additive([], builds)
+}
+
+// Returns interactions of two or three flags, which may overlap and repeat.
+fn some_interactions(edit rng: random.Rng, count: Int, how_many: Size) -> List<Interaction> {
+  var numbers = List.filled_by(count, flag => flag)
+  List.filled_by(how_many, _ => {
+    rng.shuffle(edit numbers)
+    flags = Flags.of(numbers[..2 + rng.below(2)])
+    if rng.below(2) == 0 { Interaction.shared(flags) } else { Interaction.joint(flags) }
+  })
+}
+
+data World { count: Int, declared: List<Interaction>, builds: List<Build> }
+
+// Of its interactions, the first may be real but not declared, and the last declared but not real.
+fn interacting_world(edit rng: random.Rng) -> World {
+  count = 3 + rng.below(4)
+  how_many = 2 + rng.below(3)
+  all = some_interactions(edit rng, count, how_many)
+  (declared, real) = (all[rng.below(2)..], all[..all.size - rng.below(2)])
+  build_count = rng.below(count + how_many + 6)
+  World {
+    count,
+    declared: copy declared,
+    builds: nearly_additive(edit rng, real, count, build_count),
+  }
+}
+
+test "up to six components with interactions" (seed: u64) {
+  var rng = random.new(seed)
+  world = interacting_world(edit rng)
+  check(world.declared, world.count, world.builds)
+}
+
+// Returns all that can be learned from fitting, with the interactions given in this order.
+fn World.report(self, order: [Interaction]) -> Text {
+  model = fit_with(@count, @builds, order) catch Conflict(conflict) { return "{conflict}" }
+  sizes = List.filled_by(1 << @count, mask => model.size_of(flags_of(mask)))
+  costs = List.filled_by(@count, flag => model.cost_of(flag))
+    + @declared.map(interaction => model.cost_of_interaction(interaction))
+  "{sizes} {costs.map(cost => if cost is some(known) { "{known}" } else { "open" })}"
+}
+
+test "the order of interactions changes nothing, and nor do repeats" (seed: u64) {
+  var rng = random.new(seed)
+  world = interacting_world(edit rng)
+  var reordered = world.declared + world.declared[..rng.below(2)]
+  rng.shuffle(edit reordered)
+  expect world.report(reordered) == world.report(world.declared)
+}
+
+test "one more interaction causes no conflict, and at most turns a size into a refusal" (
+  seed: u64,
+) {
+  var rng = random.new(seed)
+  world = interacting_world(edit rng)
+  before = fit_with(world.count, world.builds, world.declared) catch Conflict(_) { return }
+  more = world.declared + some_interactions(edit rng, world.count, 1)
+  after = fit_with(world.count, world.builds, more)
+  for mask in 0..1 << world.count {
+    answer = after.size_of(flags_of(mask))
+    expect answer is :measure(_) or answer == before.size_of(flags_of(mask))
+  }
 }

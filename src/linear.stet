@@ -5,7 +5,7 @@
 //
 // All of the numbers are integers over one shared denominator, as in Bareiss's elimination. Each is
 // then a determinant of the input, so 129 equations of 0s and 1s need only about 400 bits.
-part linear_proofs, linear_division
+part linear_proofs, linear_division, linear_basis
 
 import big { Integer }
 import ./determinants { Row, determinant, is_reduced }

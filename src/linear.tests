@@ -53,3 +53,32 @@ test "an unknown that's determined is zero in the example only if its value is" 
   _ = solutions.add([0, 1, 0], 0)
   expect not solutions.is_zero_in_example(0) and solutions.is_zero_in_example(1)
 }
+
+test "a row's multiples can be fractions" {
+  var basis = Basis(3)
+  expect basis.add([1, 1, 0]) and basis.add([0, 1, 1]) and not basis.add([1, 2, 1])
+  expect basis.add([1, 0, 1]) and not basis.add([7, 8, 9])
+
+  // It's half of each.
+  multiples = basis.multiples_for([1, 1, 1])
+  expect multiples.add_up_to([2, 0, 0], 1) and multiples.add_up_to([10, 20, 30], 30)
+  expect not multiples.add_up_to([1, 0, 0], each(0, 1))
+}
+
+test "every row is the sum of its multiples of those that were kept" (given: List<[i8; 4]>) {
+  rows = given.map(row => row.map(entry => Int(entry)))
+  var basis = Basis(4), solutions = Solutions(4), kept = List<List<Int>>()
+  for row in rows {
+    is_kept = basis.add(row)
+    expect is_kept == (solutions.add(row, 0) == :narrowed)
+    if is_kept { kept.push(row) }
+  }
+
+  for row in rows {
+    multiples = basis.multiples_for(row)
+    for at, entry in row {
+      column = kept.map(other => other[at])
+      expect multiples.add_up_to(column, entry) and not multiples.add_up_to(column, entry + 1)
+    }
+  }
+}

@@ -14,6 +14,7 @@ import ./src/input
 import ./src/interactions
 import ./src/linear { Solutions, item }
 import ./src/product
+import ./src/suspects
 
 pub type Build = builds.Build
 pub type ByteCount = builds.ByteCount
@@ -134,6 +135,18 @@ fn fit_product(take product: Product, measured: [Build]) -> Model fails Conflict
     :solved(solutions) => Model { component_count: product.component_count, product, solutions }
     :contradiction(_) => fail conflicts.explain(product, measured)
   }
+}
+
+// Returns each pair of flags that would make all of the builds fit, if it were declared as one more
+// joint interaction. They're ordered by lower flag, and then by higher. There are none if the
+// builds fit already, or if no single pair would do.
+pub fn find_suspects(
+  component_count: ComponentCount,
+  measured: [Build],
+  declared: [Interaction] = [],
+) -> List<Flags> fails UnknownFlag | TooFewFlags {
+  input.check(component_count, measured, declared)
+  suspects.find(Product(component_count, declared), measured)
 }
 
 // Says how big a build with just these flags is, or what to measure to find out.

@@ -43,6 +43,14 @@ pub fn Flags.of(flags: [Int]) -> Flags fails UnknownFlag {
   Flags { mask }
 }
 
+// Returns the set of two flags.
+pub fn pair(low: Int, high: Int) -> Flags {
+  require 0 <= low < high < max_components
+  claim every flag: Int { result.has(flag) == (flag == low or flag == high) }
+
+  Flags { mask: only(low).bit_or(only(high)) }
+}
+
 pub fn Flags.has(self, flag: Int) -> Bool {
   match flag {
     0..=63 => (@mask.low >> flag) & 1 == 1

@@ -1,5 +1,7 @@
 // Compares the package with the textbook's tests of rank, which share none of its code.
-import flagsize { Build, Conflict, Flags, Fraction, Interaction, Model, fit, fit_with }
+import flagsize {
+  Build, Conflict, Flags, Fraction, Interaction, Model, find_suspects, fit, fit_with,
+}
 import random
 import u128 { U128 }
 
@@ -191,6 +193,20 @@ fn check_preference(declared: [Interaction], group: [Build], builds: [Build]) {
   }
 }
 
+fn check_suspects(declared: [Interaction], found: [Flags], component_count: Int, builds: [Build]) {
+  var expected = List<Flags>()
+  if not is_additive(declared, builds) {
+    for low in 0..component_count {
+      for high in low + 1..component_count {
+        pair = Flags.of([low, high])
+        if is_additive(declared + [Interaction.joint(pair)], builds) { expected.push(pair) }
+      }
+    }
+  }
+
+  expect found == expected
+}
+
 fn fit_either(declared: [Interaction], component_count: Int, builds: [Build]) -> Model {
   if declared.is_empty() {
     fit(component_count, builds)
@@ -203,6 +219,7 @@ fn check(given: [Interaction], component_count: Int, builds: [Build]) {
   var declared = List<Interaction>()
   for interaction in given { declared.push_unique(interaction) }
 
+  check_suspects(declared, find_suspects(component_count, builds, given), component_count, builds)
   model = fit_either(given, component_count, builds) catch Conflict(conflict) {
     check_conflict(declared, conflict, component_count, builds)
     return
@@ -269,6 +286,7 @@ test "conflicts among seven to twelve components" (seed: u64) {
   builds = nearly_additive(edit rng, [], used, 2 * used)
   _ = fit(count, builds) catch Conflict(conflict) {
     check_conflict([], conflict, count, builds)
+    check_suspects([], find_suspects(count, builds), count, builds)
     return
   }
 

@@ -1,0 +1,81 @@
+import flagsize { Build, Flags, Interaction, TooFewFlags, UnknownFlag, find_suspects, fit_with }
+import random
+import ./helpers { answer, build, joint, shared_by, singles }
+
+fn suspects_of(measured: [Build], declared: [Interaction] = []) -> Text {
+  "{find_suspects(3, measured, declared)}"
+}
+
+test "a pair is a suspect until it's declared" {
+  measured = singles() + [build([0, 1], 1350)]
+  expect suspects_of(measured) == `[{0, 1}]`
+  expect suspects_of(measured, List.filled(each(1, 2), joint([0, 1]))) == "[]"
+}
+
+test "builds that fit have no suspects" {
+  expect suspects_of(singles()) == "[]" and suspects_of([]) == "[]"
+}
+
+test "there's no suspect if it would take two pairs" {
+  measured = singles() + [build([0, 1], 1350), build([0, 2], 1240)]
+  expect suspects_of(measured) == "[]"
+  expect suspects_of(measured, [joint([0, 1])]) == `[{0, 2}]`
+}
+
+test "more builds rule suspects out, and a set with two sizes rules them all out" {
+  var measured = singles() + [build([0, 1, 2], 1380)]
+  expect suspects_of(measured) == `[{0, 1}, {0, 2}, {1, 2}]`
+  measured.push(build([0, 2], 1230))
+  expect suspects_of(measured) == `[{0, 1}, {1, 2}]`
+  measured.push(build([0, 2], 1231))
+  expect suspects_of(measured) == "[]"
+}
+
+test "a product with fewer than two components has no pairs" {
+  expect find_suspects(each(0, 1), [build([], 1), build([], 2)]).is_empty()
+}
+
+test "finding suspects rejects what fitting does" {
+  measured = singles() + [build([5], 1000)]
+  (unknown, lone) = (shared_by([1, 3, 4]), joint([2]))
+  expect find_suspects(3, measured, [unknown]) fails UnknownFlag { flag: 3, component_count: 3 }
+  expect find_suspects(3, measured, [lone, unknown]) fails TooFewFlags { interaction: lone }
+  expect find_suspects(3, measured) fails UnknownFlag { flag: 5, component_count: 3 }
+}
+
+fn base_and_singles(measure: fn(Flags) -> Size) -> List<Build> {
+  sets = [Flags {}] + List.filled_by(128, flag => Flags.of([flag]))
+  sets.map(flags => Build { flags, bytes: measure(flags) })
+}
+
+fn additive_size(flags: Flags) -> Size { 5_000_000 + flags.list().sum(flag => 1000 + flag) }
+
+fn real_size(flags: Flags) -> Size {
+  additive_size(flags) - if flags.has(3) and flags.has(127) { 700 } else { 0 }
+}
+
+test "one pair is found among 128 components, and declaring it gives every size" {
+  set_time_limit(120s)
+  var rng = random.new(8), measured = base_and_singles(real_size)
+  all = List.filled_by(128, flag => flag)
+  for _ in 0..1000 {
+    flags = Flags.of(all.filter(_ => rng.below(2) == 0))
+    measured.push(Build { flags, bytes: real_size(flags) })
+  }
+
+  expect find_suspects(128, measured) == [Flags.of([3, 127])]
+
+  model = fit_with(128, measured, [joint([3, 127])])
+  expect model.cost_of_interaction(joint([3, 127]))?.to_int() == -700
+  expect answer(model, all) == "5,135,428 bytes"
+}
+
+test "all 8,128 pairs are suspects if only the build with every flag is off" {
+  set_time_limit(120s)
+  everything = Flags.of(List.filled_by(128, flag => flag))
+  measured =
+    base_and_singles(real_size) + [Build { flags: everything, bytes: real_size(everything) }]
+  found = find_suspects(128, measured).map(pair => pair.list())
+  expect found.size == 8128 and found.all(pair => pair.size == 2)
+  for at in 1..found.size { expect found[at - 1] < found[at] }
+}

@@ -217,7 +217,8 @@ fn weighted_sum(weights: [Int], vector: [Integer]) -> Integer {
   for at, weight in weights {
     invariant sum.value() == dot_before(weights, values(vector), at)
 
-    if weight == 0 or vector[at].is_zero() { continue }
+    // The vector is tested first, since finding suspects sums one sparse vector with many weights.
+    if vector[at].is_zero() or weight == 0 { continue }
     sum = if weight == 1 { sum.add(vector[at]) } else { sum.add(vector[at].mul_int(weight)) }
   }
 

@@ -160,6 +160,7 @@ fn flag_with_two_costs(product: Product, measured: [Build]) -> List<Build>? {
     }
   }
 
+  proof agreement_leaves_no_square(product, first_pairs, measured)
   none
 }
 

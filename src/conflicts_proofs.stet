@@ -147,6 +147,31 @@ spec fn agrees_with_first(
   }
 }
 
+proof fn agreement_leaves_no_square(
+  product: Product,
+  first_pairs: Map<Step, (Build, Build)>,
+  measured: [Build],
+) {
+  require every on in measured {
+    every flag in 0..128 { agrees_with_first(product, first_pairs, measured, on, flag) }
+  }
+
+  claim not has_square(product, measured)
+
+  prove every square: Square {
+    not (is_square(product, square.builds, square.flag)
+      and every build in square.builds { measured.has(build) })
+  } by {
+    group = square.builds
+    if is_square(product, group, square.flag) and every build in group { measured.has(build) } {
+      prove product.switches(group[0].flags, group[1].flags)
+        == product.switches(group[2].flags, group[3].flags)
+      prove agrees_with_first(product, first_pairs, measured, group[1], square.flag)
+      prove agrees_with_first(product, first_pairs, measured, group[3], square.flag)
+    }
+  }
+}
+
 proof fn simpler_builds_fit(product: Product, measured: [Build], sorted: [Build], group: [Build]) {
   require every build in measured { sorted.has(build) }
   require every j in 0..sorted.size {

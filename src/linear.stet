@@ -5,7 +5,7 @@
 //
 // All of the numbers are integers over one shared denominator, as in Bareiss's elimination. Each is
 // then a determinant of the input, so 129 equations of 0s and 1s need only about 400 bits.
-part linear_proofs, linear_division, linear_basis
+part linear_proofs, linear_division, linear_basis, linear_basis_proofs
 
 import big { Integer }
 import ./determinants { Row, determinant, is_reduced }
@@ -285,7 +285,7 @@ pub spec fn Solutions.agrees_on(self, x: Assignment, weights: [Int]) -> Bool {
 }
 
 // Weights of any size, where a quantifier over Ints would cover only 64 bits.
-spec data Form { weights: List<Int> }
+pub spec data Form { weights: List<Int> }
 
 spec fn ignores(weights: [Int], directions: [Vector]) -> Bool {
   every i in 0..directions.size { dot(weights, values(directions[i])) == 0 }

@@ -42,8 +42,7 @@ pub proof fn square_is_minimal(product: Product, group: [Build], flag: Int) {
 
   prove every costs: Costs { not fits(costs, product, group) } by {
     // Any costs give both pairs the same difference.
-    flag_adds_its_cost(product, costs, group[0], group[1], flag, product.term_count())
-    flag_adds_its_cost(product, costs, group[2], group[3], flag, product.term_count())
+    pairs_add_the_same(product, costs, group, flag, product.term_count())
   }
 
   // Another flag tells the two pairs apart.
@@ -54,20 +53,28 @@ pub proof fn square_is_minimal(product: Product, group: [Build], flag: Int) {
   three_fit(product, group[0], group[1], group[2], flag, other, group.without(3))
 }
 
-proof fn flag_adds_its_cost(
-  product: Product,
-  costs: Costs,
-  off: Build,
-  on: Build,
-  flag: Int,
-  end: Int,
-) {
-  require adds_flag(off, on, flag), flag < product.component_count
-  claim cost_below(product, costs, on.flags, end) - cost_below(product, costs, off.flags, end)
-    == if flag < end { item(costs.numerators, flag + 1) } else { 0 }
+proof fn square_switches_alike(product: Product, group: [Build], flag: Int, term: Int) {
+  require is_square(product, group, flag)
+  claim switch_of(product, term, group[0], group[1]) == switch_of(product, term, group[2], group[3])
+}
+
+// 1 if going from `off` to `on` turns a term on, -1 if it turns it off, and otherwise 0.
+spec fn switch_of(product: Product, term: Int, off: Build, on: Build) -> Int {
+  Int(product.is_on(term, on.flags)) - Int(product.is_on(term, off.flags))
+}
+
+proof fn pairs_add_the_same(product: Product, costs: Costs, group: [Build], flag: Int, end: Int) {
+  require is_square(product, group, flag)
+  claim cost_below(product, costs, group[1].flags, end)
+      - cost_below(product, costs, group[0].flags, end)
+    == cost_below(product, costs, group[3].flags, end)
+      - cost_below(product, costs, group[2].flags, end)
   decreases end
 
-  if end > 0 { flag_adds_its_cost(product, costs, off, on, flag, end - 1) }
+  if end > 0 {
+    square_switches_alike(product, group, flag, end - 1)
+    pairs_add_the_same(product, costs, group, flag, end - 1)
+  }
 }
 
 proof fn three_fit(

@@ -145,6 +145,22 @@ pub fn find_suspects(
   measured: [Build],
   declared: [Interaction] = [],
 ) -> List<Flags> fails UnknownFlag | TooFewFlags {
+  spec product = Product(component_count, declared)
+
+  claim never panics except ["deep recursion"]
+  claim terminates
+  claim succeeds == input.is_valid(component_count, measured, declared)
+  claim if fails UnknownFlag(unknown) {
+    input.names_unknown_flag(unknown, component_count, measured, declared)
+  }
+
+  claim if fails TooFewFlags(too_few) { input.names_too_few(too_few, component_count, declared) }
+  claim if succeeds {
+    flags.are_in_order(result) and every pair: Flags {
+      result.has(pair) == suspects.is_suspect(pair, product, measured)
+    }
+  }
+
   input.check(component_count, measured, declared)
   suspects.find(Product(component_count, declared), measured)
 }

@@ -43,12 +43,53 @@ pub fn Flags.of(flags: [Int]) -> Flags fails UnknownFlag {
   Flags { mask }
 }
 
-// Returns the set of two flags.
-pub fn pair(low: Int, high: Int) -> Flags {
+// Returns every set of two flags, in order of the lower flag and then the higher.
+pub fn all_pairs(component_count: ComponentCount) -> List<Flags> {
+  claim every flags: Flags { result.has(flags) == flags.is_pair(component_count) }
+  claim are_in_order(result)
+
+  var pairs = List<Flags>()
+  for low in 0..component_count {
+    invariant are_in_order(pairs)
+    invariant every flags: Flags {
+      pairs.has(flags) == (flags.is_pair(component_count) and flags.lowest() < low)
+    }
+
+    for high in low + 1..component_count {
+      invariant are_in_order(pairs)
+      invariant every flags: Flags {
+        pairs.has(flags)
+          == (flags.is_pair(component_count)
+            and (flags.lowest() < low or (flags.lowest() == low and flags.highest() < high)))
+      }
+
+      next = pair(low, high)
+      prove next.is_pair(component_count)
+      prove every flags: Flags {
+        if flags.is_pair(component_count) and flags.lowest() == low and flags.highest() == high {
+          flags == next
+        }
+      } by {
+        same_flags_are_equal(flags, next)
+      }
+
+      prove every earlier in pairs { earlier.precedes(next) }
+      pairs.push(next)
+    }
+  }
+
+  pairs
+}
+
+fn pair(low: Int, high: Int) -> Flags {
   require 0 <= low < high < max_components
   claim every flag: Int { result.has(flag) == (flag == low or flag == high) }
+  claim result.lowest() == low and result.highest() == high
 
-  Flags { mask: only(low).bit_or(only(high)) }
+  flags = Flags { mask: only(low).bit_or(only(high)) }
+  prove every flag in 0..128 { flags.has(flag) == (flag == low or flag == high) }
+  prove flags.has(low) and flags.has(high)
+  flags
 }
 
 pub fn Flags.has(self, flag: Int) -> Bool {
@@ -95,6 +136,45 @@ fn only(flag: Int) -> U128 { U128 { low: 1 }.shl(flag) }
 pub spec fn Flags.is_within(self, component_count: Int) -> Bool {
   every flag in 0..128 {
     if @has(flag) { flag < component_count }
+  }
+}
+
+pub spec fn Flags.lowest(self) -> Int {
+  opaque
+
+  claim 0 <= result < 128 and every flag in 0..128 {
+    if @has(flag) { @has(result) and result <= flag }
+  }
+
+  range_list(0, 128).find_where(flag => @has(flag)) else 0
+}
+
+pub spec fn Flags.highest(self) -> Int {
+  opaque
+
+  claim 0 <= result < 128 and every flag in 0..128 {
+    if @has(flag) { @has(result) and result >= flag }
+  }
+
+  range_list(0, 128).find_last_where(flag => @has(flag)) else 0
+}
+
+// Whether these are just two different flags, of a product with so many components.
+pub spec fn Flags.is_pair(self, component_count: Int) -> Bool {
+  opaque
+
+  0 <= @lowest() < @highest() < component_count
+    and every flag in 0..128 { @has(flag) == (flag == @lowest() or flag == @highest()) }
+}
+
+// Whether a pair has a lower first flag than another, or the same first flag and a lower second.
+pub spec fn Flags.precedes(self, other: Flags) -> Bool {
+  @lowest() < other.lowest() or (@lowest() == other.lowest() and @highest() < other.highest())
+}
+
+pub spec fn are_in_order(pairs: [Flags]) -> Bool {
+  every j in 0..pairs.size {
+    every i in 0..j { pairs[i].precedes(pairs[j]) }
   }
 }
 

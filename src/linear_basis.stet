@@ -119,6 +119,10 @@ pub spec fn Basis.spans(self, row: [Int]) -> Bool {
 
 // Values for the unknowns that give the kept rows the totals in this column.
 pub spec fn Basis.solution(self, column: [Int]) -> Assignment {
+  opaque
+
+  claim result.numerators.size == @width
+
   Assignment {
     numerators: combination(@width, @duals, column, @duals.size),
     denominator: @denominator.value(),

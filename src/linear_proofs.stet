@@ -150,7 +150,7 @@ proof fn unknown_is_fixed(solutions: Solutions, unknown: Int, x: Assignment) {
   axis_picks(unit, unknown, x.numerators)
 }
 
-proof fn axis_picks(unit: [Int], axis: Int, x: [Int]) {
+pub proof fn axis_picks(unit: [Int], axis: Int, x: [Int]) {
   require is_axis(unit, unit.size, axis), 0 <= axis < unit.size
   claim dot(unit, x) == item(x, axis)
 }

@@ -36,8 +36,12 @@ pub fn Product.switches(self, off: Flags, on: Flags) -> List<Bool> {
 
 // Whether a term's cost counts in a build with these flags.
 pub spec fn Product.is_on(self, term: Int, enabled: Flags) -> Bool {
-  if term < @component_count { return enabled.has(term) }
-  @interactions.get(term - @component_count) is some(interaction) and interaction.counts_in(enabled)
+  if not (0 <= term < @term_count()) { return false }
+  if term < @component_count {
+    enabled.has(term)
+  } else {
+    @interactions[term - @component_count].counts_in(enabled)
+  }
 }
 
 pub spec fn are_weights_of(product: Product, weights: [Int], enabled: Flags) -> Bool {

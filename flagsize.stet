@@ -52,7 +52,7 @@ pub Answer is Shown {
 // All that a list of measurements pins down. To add a measurement, fit the longer list.
 pub type Model {
   pub readonly component_count: ComponentCount,
-  product: Product,
+  pub readonly product: Product,
   solutions: Solutions,
 }
   claim @product.component_count == @component_count
@@ -89,8 +89,13 @@ pub fn fit(component_count: ComponentCount, measured: [Build]) -> Model
       }
   }
 
-  for build in measured { build.flags.check_within(component_count) }
-  fit_product(Product { component_count }, measured)
+  claim if succeeds { identical(result, fit_with(component_count, measured, [])) }
+  claim if fails Conflict(conflict) {
+    fit_with(component_count, measured, []) fails Conflict(same) and same == conflict
+  }
+
+  prove identical(Product(component_count, []), Product { component_count })
+  fit_with(component_count, measured, []) catch TooFewFlags(_) { panic("nothing was declared") }
 }
 
 // Fits costs as `fit` does, with one more for each interaction. Those may overlap, be in any order
@@ -100,7 +105,7 @@ pub fn fit_with(
   measured: [Build],
   declared: [Interaction],
 ) -> Model fails UnknownFlag | TooFewFlags | Conflict {
-  spec product = Product(component_count, declared)
+  spec declared_product = Product(component_count, declared)
   spec is_valid = input.is_valid(component_count, measured, declared)
 
   claim never panics except ["deep recursion"]
@@ -111,28 +116,25 @@ pub fn fit_with(
   }
 
   claim if fails TooFewFlags(too_few) { input.names_too_few(too_few, component_count, declared) }
-  claim (fails Conflict(_)) == (is_valid and nothing_fits(product, measured))
+  claim (fails Conflict(_)) == (is_valid and nothing_fits(declared_product, measured))
   claim if fails Conflict(conflict) {
-    conflict.is_real_in(product, measured)
+    conflict.is_real_in(declared_product, measured)
       and conflict.has_every_remeasured_set(measured)
-      and conflict.is_preferred_in(product, measured)
+      and conflict.is_preferred_in(declared_product, measured)
   }
 
   claim if succeeds {
     result.component_count == component_count
-      and result.product == product
-      and every costs: Costs { result.allows(costs) == fits(costs, product, measured) }
+      and result.product == declared_product
+      and every costs: Costs {
+        result.allows(costs) == fits(costs, declared_product, measured)
+      }
   }
 
   input.check(component_count, measured, declared)
-  fit_product(Product(component_count, declared), measured)
-}
-
-fn fit_product(take product: Product, measured: [Build]) -> Model fails Conflict {
-  proved require every build in measured { build.flags.is_within(product.component_count) }
-
+  product = Product(component_count, declared)
   match solve(product, measured) {
-    :solved(solutions) => Model { component_count: product.component_count, product, solutions }
+    :solved(solutions) => Model { component_count, product, solutions }
     :contradiction(_) => fail conflicts.explain(product, measured)
   }
 }
@@ -175,11 +177,15 @@ pub fn Model.size_of(self, enabled: Flags) -> Answer fails UnknownFlag {
   claim if succeeds {
     match result {
       :size(bytes) => every costs: Costs {
-        if @allows(costs) { @size_under(costs, enabled) == bytes * costs.denominator }
+        if @allows(costs) {
+          size_under(@product, costs, enabled) == bytes * costs.denominator
+        }
       }
       :impossible(bytes) => (every whole: ByteCount { not bytes.equals(whole, 1) })
         and every costs: Costs {
-          if @allows(costs) { bytes.equals(@size_under(costs, enabled), costs.denominator) }
+          if @allows(costs) {
+            bytes.equals(size_under(@product, costs, enabled), costs.denominator)
+          }
         }
       :measure(missing) => @leaves_open(enabled)
         and @leaves_open(missing)
@@ -200,14 +206,16 @@ pub fn Model.size_of(self, enabled: Flags) -> Answer fails UnknownFlag {
   if bytes.to_int() is some(whole) and whole >= 0 {
     // Without this step the proof takes a long search.
     prove every costs: Costs {
-      if @allows(costs) { @size_under(costs, enabled) == whole * costs.denominator }
+      if @allows(costs) {
+        size_under(@product, costs, enabled) == whole * costs.denominator
+      }
     } by {
       linear.same_ratio(
         whole,
         1,
         bytes.numerator.value(),
         bytes.denominator.value(),
-        @size_under(costs, enabled),
+        size_under(@product, costs, enabled),
         costs.denominator,
       )
     }
@@ -312,16 +320,11 @@ fn Model.knows_all_costs(self, flag: Int) -> Bool {
 // A base cost and a cost for each flag and each interaction, which only claims can name.
 pub type Costs = builds.Costs
 
-// What those costs are for. It's only public so that claims can name it.
+// What those costs are for: a component count, and each different interaction that was declared.
 pub type Product = product.Product
 
 // Whether these costs fit the measurements that the model was made from.
 pub spec fn Model.allows(self, costs: Costs) -> Bool { @solutions.has(costs) }
-
-// The size that these costs give a build, times their denominator.
-pub spec fn Model.size_under(self, costs: Costs, enabled: Flags) -> Int {
-  size_under(@product, costs, enabled)
-}
 
 // Whether two cost assignments that fit give this flag set different sizes.
 pub spec fn Model.leaves_open(self, enabled: Flags) -> Bool {

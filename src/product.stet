@@ -7,6 +7,7 @@ pub data Product { component_count: ComponentCount, interactions: List<Interacti
 
 // An interaction that's declared twice is still one term. As two, neither would have a known cost.
 pub fn Product.new(component_count: ComponentCount, declared: [Interaction]) -> Product {
+  claim never panics
   claim result.component_count == component_count
   claim every interaction: Interaction {
     result.interactions.has(interaction) == declared.has(interaction)
@@ -14,7 +15,14 @@ pub fn Product.new(component_count: ComponentCount, declared: [Interaction]) -> 
 
   claim result.interactions.all_distinct(interaction => interaction)
 
-  Product { component_count, interactions: Set.of(declared).keys() }
+  var interactions = List<Interaction>()
+  for at, interaction in declared {
+    invariant interactions.size <= at
+
+    interactions.push_unique(interaction)
+  }
+
+  Product { component_count, interactions }
 }
 
 pub fn Product.term_count(self) -> Size { @component_count + @interactions.size }

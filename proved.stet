@@ -1,7 +1,11 @@
 // Rules about several calls, stated from the caller's side. This file is only here for its proofs.
 // They hold for `fit` too, which claims to be `fit_with` with no interactions.
-import ./flagsize { Build, ComponentCount, Conflict, Costs, Flags, Interaction, Model, fit_with }
+import ./flagsize {
+  Build, ComponentCount, Conflict, Costs, Flags, Interaction, Model, find_suspects, fit_with,
+}
 import ./src/builds { fits, size_under }
+import ./src/declaring
+import ./src/flags
 import ./src/input
 import ./src/product { Product }
 
@@ -99,6 +103,112 @@ pub fn two_sizes_for_one_set_are_a_conflict(
   }
 
   _ = fit_with(count, measured, declared)
+}
+
+// `more` has all of the interactions, in any order, and may have others.
+pub fn declaring_more_causes_no_conflict(
+  count: ComponentCount,
+  measured: [Build],
+  declared: [Interaction],
+  more: [Interaction],
+) -> Bool {
+  require every interaction in declared { more.has(interaction) }
+  claim succeeds and result
+
+  _ = fit_with(count, measured, declared) catch _ { return true }
+  proof declaring.larger_product_fits(Product(count, declared), Product(count, more), measured)
+  _ = fit_with(count, measured, more) catch failure { return failure is not Conflict(_) }
+  true
+}
+
+pub fn declaring_more_keeps_a_size_or_refuses(
+  count: ComponentCount,
+  measured: [Build],
+  declared: [Interaction],
+  more: [Interaction],
+  asked: Flags,
+) -> Bool {
+  require every interaction in declared { more.has(interaction) }
+  claim succeeds and result
+
+  model = fit_with(count, measured, declared) catch _ { return true }
+  :size(bytes) = (model.size_of(asked) catch _ { return true }) else return true
+  refitted = fit_with(count, measured, more) catch _ { return true }
+  answer = refitted.size_of(asked)
+  proof {
+    some_costs_keep_the_size(model, refitted, measured, asked, bytes)
+    if answer is :impossible(other) { prove other.equals(bytes, 1) }
+  }
+
+  answer is :measure(_) or answer == :size(bytes)
+}
+
+// `more` is the declared interactions, and the pair as a joint one.
+pub fn a_suspect_is_a_pair_that_ends_the_conflict(
+  count: ComponentCount,
+  measured: [Build],
+  declared: [Interaction],
+  pair: Flags,
+  more: [Interaction],
+) -> Bool {
+  proved require pair.is_pair(count), more == declared + [Interaction.joint(pair)]
+  claim succeeds and result
+
+  suspects = find_suspects(count, measured, declared) catch _ { return true }
+  proof flags.pair_is_two_flags(pair, count)
+  proof declaring.declaring_gives_a_cost(
+    Product(count, declared),
+    :joint(pair),
+    Product(count, more),
+    measured,
+  )
+  prove input.is_valid(count, measured, more)
+  suspects.has(pair)
+    == (has_conflict(count, measured, declared) and not has_conflict(count, measured, more))
+}
+
+fn has_conflict(count: ComponentCount, measured: [Build], declared: [Interaction]) -> Bool {
+  _ = fit_with(count, measured, declared) catch Conflict(_) { return true }
+  false
+}
+
+proof fn some_costs_keep_the_size(
+  model: Model,
+  refitted: Model,
+  measured: [Build],
+  asked: Flags,
+  bytes: Int,
+) {
+  require declaring.includes(refitted.product, model.product),
+    builds.something_fits(model.product, measured)
+  require every costs: Costs { model.allows(costs) == fits(costs, model.product, measured) }
+  require every costs: Costs {
+    refitted.allows(costs) == fits(costs, refitted.product, measured)
+  }
+
+  require every costs: Costs {
+    if model.allows(costs) {
+      size_under(model.product, costs, asked) == bytes * costs.denominator
+    }
+  }
+
+  spec is_kept = any costs: Costs {
+    refitted.allows(costs)
+      and size_under(refitted.product, costs, asked) == bytes * costs.denominator
+  }
+
+  claim is_kept
+
+  prove every costs: Costs {
+    if fits(costs, model.product, measured) { is_kept }
+  } by {
+    if fits(costs, model.product, measured) {
+      carried = declaring.carried_over(model.product, costs, refitted.product)
+      prove model.allows(costs)
+        and fits(carried, refitted.product, measured)
+        and refitted.allows(carried)
+    }
+  }
 }
 
 proof fn one_size_closes(model: Model, flags: Flags, numerator: Int, denominator: Int) {

@@ -85,6 +85,7 @@ fn pair(low: Int, high: Int) -> Flags {
   require 0 <= low < high < max_components
   claim every flag: Int { result.has(flag) == (flag == low or flag == high) }
   claim result.lowest() == low and result.highest() == high
+  claim result.count() == 2
 
   flags = Flags { mask: only(low).bit_or(only(high)) }
   prove every flag in 0..128 { flags.has(flag) == (flag == low or flag == high) }
@@ -196,6 +197,13 @@ pub spec fn differing_flag(a: Flags, b: Flags) -> Int {
   proof same_flags_are_equal(a, b)
 
   range_list(0, 128).first_where(flag => a.has(flag) != b.has(flag)) else 0
+}
+
+pub proof fn pair_is_two_flags(flags: Flags, component_count: Int) {
+  require flags.is_pair(component_count)
+  claim flags.is_within(component_count) and flags.count() == 2
+
+  same_flags_are_equal(flags, pair(flags.lowest(), flags.highest()))
 }
 
 proof fn same_flags_are_equal(a: Flags, b: Flags) {

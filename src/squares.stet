@@ -103,7 +103,7 @@ proof fn three_fit(
 pub proof fn one_build_fits(product: Product, build: Build) {
   claim something_fits(product, [build])
 
-  prove fits(base_and_flag(product, build.bytes, 0, 0), product, [build])
+  prove fits(base_and_term(product, build.bytes, 0, 0), product, [build])
 }
 
 // A flag set is open if it differs from every build in the same flag.
@@ -112,45 +112,43 @@ proof fn flag_leaves_open(product: Product, builds: [Build], flags: Flags, flag:
   require every build in builds { build.flags.has(flag) != flags.has(flag) }
   claim is_open(product, builds, flags)
 
-  shift = base_and_flag(product, if flags.has(flag) { 0 } else { -1 }, flag, 1)
+  shift = base_and_term(product, if flags.has(flag) { 0 } else { -1 }, flag, 1)
   prove singles_out(shift, product, builds, flags)
 }
 
-// Costs that are 0, apart from the base and one flag's.
-spec fn base_and_flag(product: Product, base: Int, flag: Int, cost: Int) -> Costs {
+// Costs that are 0, apart from the base and one term's.
+pub spec fn base_and_term(product: Product, base: Int, term: Int, cost: Int) -> Costs {
   opaque
 
-  require 0 <= flag < 128
   claim result.numerators.size == product.term_count() + 1 and result.denominator == 1
   claim every flags: Flags {
-    size_under(product, result, flags) == base + if product.is_on(flag, flags) { cost } else { 0 }
+    size_under(product, result, flags) == base + if product.is_on(term, flags) { cost } else { 0 }
   } by {
-    one_flag_costs(product, result, flags, flag, cost, product.term_count())
+    one_term_costs(product, result, flags, term, cost, product.term_count())
   }
 
   Costs {
     numerators: [base]
-      + range_list(0, product.term_count()).map(at => if at == flag { cost } else { 0 }),
+      + range_list(0, product.term_count()).map(at => if at == term { cost } else { 0 }),
     denominator: 1,
   }
 }
 
-proof fn one_flag_costs(
+proof fn one_term_costs(
   product: Product,
   costs: Costs,
   flags: Flags,
-  flag: Int,
+  term: Int,
   cost: Int,
   end: Int,
 ) {
-  require 0 <= flag < 128
   require every at in 0..end {
-    item(costs.numerators, at + 1) == if at == flag { cost } else { 0 }
+    item(costs.numerators, at + 1) == if at == term { cost } else { 0 }
   }
 
   claim cost_below(product, costs, flags, end)
-    == if flag < end and product.is_on(flag, flags) { cost } else { 0 }
+    == if term < end and product.is_on(term, flags) { cost } else { 0 }
   decreases end
 
-  if end > 0 { one_flag_costs(product, costs, flags, flag, cost, end - 1) }
+  if end > 0 { one_term_costs(product, costs, flags, term, cost, end - 1) }
 }

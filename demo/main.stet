@@ -1,5 +1,5 @@
 // Sizes a media player that has four optional components.
-import flagsize { Build, Conflict, Flags, fit }
+import flagsize { Build, Conflict, Flags, Interaction, find_suspects, fit, fit_with }
 
 const components = 4
 const audio = 0
@@ -35,4 +35,16 @@ fn main() {
   // The real build turns out smaller, because audio and casting share a codec.
   measured.push(Build { flags: speaker, bytes: 580_000 })
   _ = fit(components, measured) catch Conflict(conflict) { Console.print("{conflict}") }
+
+  // The suspects say which two it could be. Declaring a pair gives it a cost of its own.
+  for pair in find_suspects(components, measured) {
+    interaction = Interaction.joint(pair)
+    mended = fit_with(components, measured, [interaction])
+    if mended.cost_of_interaction(interaction) is some(cost) {
+      Console.print("{pair} is a suspect, and as a joint interaction it costs {cost} bytes")
+    }
+
+    everything = Flags.of([audio, video, subtitles, casting])
+    Console.print("{everything}: {mended.size_of(everything)}")
+  }
 }

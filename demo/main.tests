@@ -1,6 +1,6 @@
 import system { FakeLog, FakeStdout }
 
-test "the demo gets a size, settles a refusal and finds a conflict" {
+test "the demo gets a size, settles a refusal and ends a conflict" {
   var stdout = FakeStdout.new()
   code = with Console = edit stdout, Log = FakeLog.new() { main() }
   expect code == 0
@@ -10,5 +10,7 @@ test "the demo gets a size, settles a refusal and finds a conflict" {
     `{0, 3}: 595,000 bytes`,
     `these builds conflict: {} is 400,000 bytes, {0} is 520,000 bytes, {3} is 475,000 bytes, `
       + `{0, 3} is 580,000 bytes`,
+    `{0, 3} is a suspect, and as a joint interaction it costs -15000 bytes`,
+    `{0, 1, 2, 3}: 1,510,000 bytes`,
   ]
 }

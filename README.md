@@ -1,5 +1,5 @@
 # flagsize
-Tells you how big a build will be without building it, for a product with up to 128 optional components. You give it builds that you've measured, and it takes each size to be a base cost plus one cost for each enabled flag. It reports a size only if your measurements determine it exactly. Otherwise it names a build to measure.
+Tells you how big a build will be without building it, for a product with up to 128 optional components. You give it builds that you've measured, and it takes each size to be a base cost plus one cost for each enabled flag. It reports a size only if your measurements determine it exactly. Otherwise it names a build to measure. If two components interact, it helps you find them and give that a cost too.
 
 Add it with `stet add PATH/TO/THIS/FOLDER team/flagsize`. Flags are numbered from 0.
 
@@ -18,37 +18,81 @@ fn main() {
 }
 ```
 
-demo/main.stet goes on to settle a refusal and handle a conflict. `stet build demo/main.stet -o tmp/demo && tmp/demo` runs it.
+## When components interact
+If two components share a library, no costs fit your builds, and you get a conflict in place of any size. Ask for the suspects, and declare the one that's real.
 
+```stet
+import team/flagsize { Build, Conflict, Flags, Interaction, find_suspects, fit, fit_with }
+
+fn main() {
+  builds = [
+    Build { flags: Flags {}, bytes: 1000 },
+    Build { flags: Flags.of([0]), bytes: 1200 },
+    Build { flags: Flags.of([1]), bytes: 1300 },
+    Build { flags: Flags.of([2]), bytes: 1030 },
+    Build { flags: Flags.of([0, 1]), bytes: 1350 },
+  ]
+
+  // {}, {0}, {1} and {0, 1} conflict.
+  _ = fit(3, builds) catch Conflict(conflict) { Console.print("{conflict}") }
+  Console.print("{find_suspects(3, builds)}")  // [{0, 1}]
+
+  library = Interaction.shared(Flags.of([0, 1]))
+  model = fit_with(3, builds, [library])
+  if model.cost_of_interaction(library) is some(cost) { Console.print("{cost}") }  // 150
+  Console.print("{model.size_of(Flags.of([0, 1, 2]))}")  // 1,380 bytes
+}
+```
+
+An interaction has two or more flags and one cost of its own. A `shared` one counts once when any of its flags is on, like a library that they all use. A `joint` one counts when all of them are on, like glue code. For a pair, either kind gives the same sizes, but different costs. Interactions may overlap, and their order and repeats don't matter.
+
+A suspect would explain the builds that you have, which doesn't show that it's the cause. If there are several, measure builds that have one pair and not another.
+
+demo/main.stet settles a refusal, and then goes from a conflict to a size. `stet build demo/main.stet -o tmp/demo && tmp/demo` runs it.
+
+## Calls
 | Call | What it gives |
 |-|-|
 | `Flags.of([0, 5])` | A set of flags. If you have a `U128` mask, write `Flags { mask }`. |
 | `fit(component_count, builds)` | A `Model`, or it fails with a `Conflict`. To add a measurement, fit the longer list. |
+| `fit_with(component_count, builds, interactions)` | The same, with a cost for each interaction. |
+| `find_suspects(component_count, builds, interactions = [])` | Each pair of flags that would make all the builds fit as one more joint interaction, by lower flag and then by higher. There are none if the builds fit already, or if no single pair would do. |
 | `model.size_of(flags)` | `:size(bytes)`, or `:measure(flags)` with a build that would settle it. It's `:impossible(fraction)` if the measurements force a size that's negative, fractional or too large for an Int. |
-| `model.cost_of(flag)` | The bytes that one flag adds, as an exact `Fraction`, or none if that's still open. |
+| `model.cost_of(flag)` | The bytes that one flag adds, apart from any interaction, as an exact `Fraction`, or none if that's still open. |
+| `model.cost_of_interaction(interaction)` | The same for an interaction. It fails with `NotDeclared` for any that the model wasn't fitted with. |
 
-Each of them fails with `UnknownFlag` for a flag that's out of range. A `Conflict` has `groups` of builds, and no costs fit any one group. It has a pair for each flag set that was measured with different sizes, or else one group in which every build is needed for the conflict.
+All but the last fail with `UnknownFlag` for a flag that's out of range. `fit_with` and `find_suspects` fail with `TooFewFlags` for an interaction that has fewer than two.
 
+A `Conflict` has `groups` of builds, and no costs fit any one group. It has a pair for each flag set that was measured with different sizes, or else one group in which every build is needed for the conflict. That group needn't be the smallest possible. It's a few builds when similar builds show the conflict, but otherwise it can have as many as components plus interactions plus two, even where four would do.
+
+## Speed
 With 128 components, fitting 129 dense builds takes about 0.1 s, and 100,000 take 0.4 s. Explaining a conflict among those takes about a second, and a question takes some microseconds. While many costs are still open, each build or question can take up to 0.1 ms, so 100,000 repeats of 32 builds take about 8 s. bench/main.stet times these.
 
+With 16 interactions and 1,000 dense builds, fitting takes about 0.2 s, explaining a conflict 1 s and finding suspects 1.5 s, or 3 s if thousands of pairs fit every build. bench/interactions.stet times these. Suspects among 100,000 dense builds take about 40 s. There's no limit on interactions, but hundreds are slow. With 128, those three jobs take about 1, 6 and 6 s, and with 384 they take 12 s, 2 minutes and 1.5 minutes.
+
 ## What's proved
-A cost assignment here may use any fractions, positive or negative. The claims are in flagsize.stet and proved.stet.
-- `fit` always ends and never panics. It reports a conflict exactly when its flags are in range and no cost assignment fits.
-- A reported size, or a flag's reported cost, is the one given by every cost assignment that fits all the measurements.
-- A size is refused only if two such assignments disagree on it. They also leave the named build open, and once that's measured, a model that fits no longer refuses the question. The named build has just those flags of the question whose own costs are open.
+A cost assignment here has a base, a cost for each flag and one for each different interaction, which may be any fractions, positive or negative. What's said of fitting holds for both `fit` and `fit_with`. The claims are in flagsize.stet and proved.stet.
+- Fitting always ends and never panics. It reports a conflict exactly when its input is valid and no cost assignment fits.
+- A reported size, or the reported cost of a flag or an interaction, is the one given by every cost assignment that fits all the measurements. A cost is open only if two of them disagree on it.
+- A size is refused only if two such assignments disagree on it. They also leave the named build open, and once that's measured, a model that fits no longer refuses the question. The named build has just those flags of the question whose own costs are open, or that are in an interaction whose cost is open.
 - A flag set that was measured gets its measured size from any model that's fitted.
-- Each group of a conflict is made of builds that you gave, at most the component count plus two. No costs fit the group, and some do if any one of its builds is left out.
-- If any flag sets were measured with different sizes, the conflict is one pair for each: its first measurement, and the first that differs. Otherwise there's one group. If a flag has two costs, it's four builds that show one. If none has, the group is a conflict among builds with as few flags as possible, or has fewer builds than such a conflict.
-- A flag outside the component count is rejected, and no other flag is. `fit` and `size_of` name the lowest, in the first build that has any or in the question. `Flags.of` doesn't know the count, so it rejects only a number outside 0 to 127.
+- Declaring more interactions never causes a conflict. A size that was given stays the same, or becomes a refusal.
+- `find_suspects` always ends and never panics. It lists a pair exactly when the builds conflict and declaring that pair as joint would end it. It lists nothing else, and the pairs are in order.
+- Each group of a conflict is made of builds that you gave, at most components plus interactions plus two. No costs fit the group, and some do if any one of its builds is left out.
+- If any flag sets were measured with different sizes, the conflict is one pair for each: its first measurement, and the first that differs. Otherwise there's one group. If a flag adds two different amounts where it switches the same interactions, it's four builds that show that. If none does, the group is a conflict among builds with as few flags as possible, or has fewer builds than such a conflict.
+- A flag outside the component count is rejected, and no other flag is. So is an interaction with fewer than two flags. Fitting and `find_suspects` report the first interaction that's invalid, or else the first build. They and `size_of` name its lowest unknown flag, if it has one. `Flags.of` doesn't know the count, so it rejects only a number outside 0 to 127.
+- Asking for an interaction's cost is rejected exactly when it wasn't declared.
 
 ## Where the proofs stop
-- `size_of` and `cost_of` always end, and are proved not to panic but for one check, which runs on every answer: that the greatest common divisor by which it's reduced really divides it. That comes from Stet's big integers, where it's only tested. A wrong one could cause a panic, but never a wrong value.
+- `size_of`, `cost_of` and `cost_of_interaction` always end, and are proved not to panic but for one check, which runs on every answer: that the greatest common divisor by which it's reduced really divides it. That comes from Stet's big integers, where it's only tested. A wrong one could cause a panic, but never a wrong value.
 - No proof covers running out of memory, or of stack in the big integers' recursion, or says how long a call takes.
 
 ## What's only tested
 - That fractions are in lowest terms, that flag n is bit n of a mask, and the wording of messages.
-- That `Flags.count` is the number of flags in a set. The proof about builds with fewer flags uses that count.
-- That a conflict is small when builds that are nearly alike show it, such as an edition with and without a bundle of flags. The proved limit alone allows 130 builds.
+- That `Flags.count` is the number of flags in a set. The proofs about builds with fewer flags, and interactions with too few, use that count.
+- That a conflict is small when builds that are nearly alike show it, such as an edition with and without a bundle of flags. The proved limit alone allows 130 builds, and one more for each interaction.
 - That if there are several ways to show a flag with two costs, builds with few flags are preferred.
+- That reordering interactions changes no cost, no refusal and no group of a conflict.
+- That fitting and finding suspects each take under 10 s with 128 components, 16 interactions and 1,000 dense builds (test/speed.sh).
 
-The tests compare the package with plain rank tests, for answers with up to six components and for conflicts with up to twelve. With 128, they use hidden costs and planted conflicts.
+The tests compare the package with plain rank tests, for answers with up to six components and for conflicts and suspects with up to twelve. Up to six, they declare interactions too. With 128, they use hidden costs and planted conflicts.

@@ -135,11 +135,7 @@ pub fn declaring_more_keeps_a_size_or_refuses(
   :size(bytes) = (model.size_of(asked) catch _ { return true }) else return true
   refitted = fit_with(count, measured, more) catch _ { return true }
   answer = refitted.size_of(asked)
-  proof {
-    some_costs_keep_the_size(model, refitted, measured, asked, bytes)
-    if answer is :impossible(other) { prove other.equals(bytes, 1) }
-  }
-
+  proof some_costs_keep_the_size(model, refitted, measured, asked, bytes)
   answer is :measure(_) or answer == :size(bytes)
 }
 
@@ -162,7 +158,6 @@ pub fn a_suspect_is_a_pair_that_ends_the_conflict(
     Product(count, more),
     measured,
   )
-  prove input.is_valid(count, measured, more)
   suspects.has(pair)
     == (has_conflict(count, measured, declared) and not has_conflict(count, measured, more))
 }
@@ -246,9 +241,6 @@ proof fn settled_size_is_closed(
   } by {
     if refitted.allows(a) and refitted.allows(b) {
       prove fits(a, product, measured) and fits(b, product, measured)
-      prove size_under(product, a, extra.flags) == extra.bytes * a.denominator
-      prove size_under(product, b, extra.flags) == extra.bytes * b.denominator
-      prove builds.same_size(product, a, b, extra.flags)
     }
   }
 }

@@ -166,6 +166,8 @@ proof fn agreement_leaves_no_square(
     if is_square(product, group, square.flag) and every build in group { measured.has(build) } {
       prove product.switches(group[0].flags, group[1].flags)
         == product.switches(group[2].flags, group[3].flags)
+
+      // Both pairs take the same step, so they agree with the same first pair.
       prove agrees_with_first(product, first_pairs, measured, group[1], square.flag)
       prove agrees_with_first(product, first_pairs, measured, group[3], square.flag)
     }

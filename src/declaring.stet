@@ -63,7 +63,6 @@ pub proof fn declaring_gives_a_cost(
   } by {
     if fits_with(more, new, product, builds) and larger.interactions.find(new) is some(at) {
       term = larger.component_count + at
-      prove every flags: Flags { larger.is_on(term, flags) == new.counts_in(flags) }
       costs = with_cost(larger, carried_over(product, more.costs, larger), term, more.extra)
       prove fits(costs, larger, builds)
     }
@@ -87,6 +86,7 @@ pub proof fn declaring_gives_a_cost(
         moving_keeps_sizes(larger, costs, product, new, build.flags, end)
       }
 
+      // So what's left over is the new interaction's cost.
       prove fits_with(more, new, product, builds)
     }
   }
@@ -169,11 +169,5 @@ proof fn moving_keeps_sizes(
 
   decreases end
 
-  if end > 0 {
-    moving_keeps_sizes(from, costs, to, lacked, flags, end - 1)
-    if position_in(to, from, end - 1) is none {
-      prove from.interactions[end - 1 - from.component_count] == lacked
-      prove from.is_on(end - 1, flags) == lacked.counts_in(flags)
-    }
-  }
+  if end > 0 { moving_keeps_sizes(from, costs, to, lacked, flags, end - 1) }
 }

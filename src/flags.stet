@@ -50,11 +50,6 @@ pub fn all_pairs(component_count: ComponentCount) -> List<Flags> {
 
   var pairs = List<Flags>()
   for low in 0..component_count {
-    invariant are_in_order(pairs)
-    invariant every flags: Flags {
-      pairs.has(flags) == (flags.is_pair(component_count) and flags.lowest() < low)
-    }
-
     for high in low + 1..component_count {
       invariant are_in_order(pairs)
       invariant every flags: Flags {
@@ -64,7 +59,6 @@ pub fn all_pairs(component_count: ComponentCount) -> List<Flags> {
       }
 
       next = pair(low, high)
-      prove next.is_pair(component_count)
       prove every flags: Flags {
         if flags.is_pair(component_count) and flags.lowest() == low and flags.highest() == high {
           flags == next
@@ -73,7 +67,6 @@ pub fn all_pairs(component_count: ComponentCount) -> List<Flags> {
         same_flags_are_equal(flags, next)
       }
 
-      prove every earlier in pairs { earlier.precedes(next) }
       pairs.push(next)
     }
   }

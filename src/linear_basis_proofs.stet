@@ -31,8 +31,6 @@ proof fn spanned_row_adds_up(basis: Basis, row: [Int], x: Assignment) {
   require basis.spans(row)
   claim dot(totals_of(x, basis.rows), sums_of(row, basis.duals))
     == x.sum(row) * basis.denominator.value()
-
-  prove Form { weights: row }.weights == row
 }
 
 proof fn axes_span_nothing(width: Int, directions: [Vector]) {
@@ -50,8 +48,6 @@ proof fn axes_span_nothing(width: Int, directions: [Vector]) {
       prove every i in 0..width { form.weights[i] == 0 } by {
         dot_with_axis(form.weights, values(directions[i]), i, width)
       }
-
-      dot_with_zeros(form.weights, x.numerators, width)
     }
   }
 }
@@ -71,12 +67,7 @@ spec fn combination(width: Size, vectors: [Vector], multiples: [Int], end: Int) 
 
 spec fn zeros(size: Int) -> [Int] { range_list(0, size).map(_ => 0) }
 
-proof fn dot_of_zeros(weights: [Int], size: Int) {
-  claim dot(weights, zeros(size)) == 0
-
-  dot_commutes(weights, zeros(size), weights.size)
-  dot_with_zeros(zeros(size), weights, weights.size)
-}
+proof fn dot_of_zeros(weights: [Int], size: Int) { claim dot(weights, zeros(size)) == 0 }
 
 proof fn combination_sums(width: Size, vectors: [Vector], multiples: [Int], row: [Int], end: Int) {
   require 0 <= end <= vectors.size, every vector in vectors { vector.size == width }
@@ -96,8 +87,6 @@ proof fn combination_sums(width: Size, vectors: [Vector], multiples: [Int], row:
       -item(multiples, end - 1),
       row.size,
     )
-  } else {
-    dot_of_zeros(row, width)
   }
 }
 
@@ -113,7 +102,6 @@ pub proof fn solutions_agree(basis: Basis, column: [Int], x: Assignment, row: [I
   combination_sums(basis.width, basis.duals, column, row, column.size)
   dot_is_linear(sums, totals, 1, column, x.denominator, column, 0, column.size)
   dot_commutes(sums, totals, column.size)
-  dot_commutes(sums, column, column.size)
   prove dot(column, sums) * x.denominator == total * basis.denominator.value() * x.denominator
 }
 
@@ -260,7 +248,6 @@ proof fn exchange_adds_up(
     dot_of_mixed_weights(f, slope, row, share, values(before.directions[i]))
     if i != at {
       now_at = if i == directions.size { at } else { i }
-      prove before.directions.swap_removed(at)[now_at] == before.directions[i]
       eliminated_sum(directions[now_at], before.directions[i], pivot, row, divisor, f)
     }
   }
@@ -268,7 +255,6 @@ proof fn exchange_adds_up(
   prove every i in 0..duals.size {
     dot(g, values(before.duals[i])) == dot(f, values(duals[i])) * divisor
   } by {
-    dot_of_mixed_weights(f, slope, row, share, values(before.duals[i]))
     eliminated_sum(duals[i], before.duals[i], pivot, row, divisor, f)
   }
 
@@ -278,7 +264,6 @@ proof fn exchange_adds_up(
   dot_is_linear(totals, sums_of(g, before.duals), 1, sums, divisor, sums, 0, totals.size)
   prove dot(totals, sums) * divisor == x.sum(g) * divisor
   prove dot(totals, sums) == x.sum(g)
-  dot_of_mixed_weights(f, slope, row, share, x.numerators)
   prove totals_of(x, before.rows + [row]) == totals + [x.sum(row)]
   prove sums_of(f, duals + [pivot]) == sums + [share]
   dot_of_extended(totals, x.sum(row), sums, share)
@@ -335,14 +320,12 @@ proof fn exchange_divides(basis: Basis, at: Int, row: [Int]) {
   spec pivot = basis.directions[at]
   spec divisor = basis.denominator.value()
   claim every i in 0..basis.duals.size { can_eliminate(basis.duals[i], pivot, row, divisor) } by {
-    prove basis.padded_rows()[i] == padded(values(basis.duals[i]), i, divisor)
     padded_divides(basis, at, row, basis.duals[i], i, divisor)
   }
 
   claim every i in 0..basis.directions.size {
     can_eliminate(basis.directions[i], pivot, row, divisor)
   } by {
-    prove basis.padded_rows()[basis.width + i] == padded(values(basis.directions[i]), 0, 0)
     padded_divides(basis, at, row, basis.directions[i], 0, 0)
   }
 }
@@ -355,9 +338,7 @@ proof fn padded_divides(basis: Basis, at: Int, row: [Int], vector: Vector, slot:
 
   (pivot, was) = (values(basis.directions[at]), values(vector))
   (next, divisor) = (basis.duals.size, basis.denominator.value())
-  prove basis.padded_rows()[basis.width + at] == padded(pivot, 0, 0)
   dot_of_padded(row, next, pivot, 0, 0)
-  dot_of_padded(row, next, was, slot, entry)
   prove every i in 0..was.size {
     is_multiple(was[i] * dot(row, pivot) - pivot[i] * dot(row, was), divisor)
   } by {
@@ -397,7 +378,6 @@ proof fn padded_is_reduced(
   )
 
   dot_of_padded(row, next, pivot, 0, 0)
-  dot_of_padded(row, next, was, slot, times * divisor)
 }
 
 proof fn exchange_keeps_minors(
@@ -428,7 +408,6 @@ proof fn exchange_keeps_minors(
       prove is_reduced(news[i], olds[i], long_pivot, long_row, divisor)
     } else {
       was_at = if i - width == at { directions.size } else { i - width }
-      prove before.directions.swap_removed(at)[i - width] == before.directions[was_at]
       padded_is_reduced(
         values(directions[i - width]),
         values(before.directions[was_at]),
@@ -439,11 +418,9 @@ proof fn exchange_keeps_minors(
         0,
         0,
       )
-      prove is_reduced(news[i], olds[width + was_at], long_pivot, long_row, divisor)
     }
   }
 
-  prove olds[width + at] == long_pivot
   dot_of_padded(row, next, pivot, 0, 0)
   reducing_keeps_minors(olds, news, long_pivot, long_row, divisor)
 }

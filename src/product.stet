@@ -16,11 +16,7 @@ pub fn Product.new(component_count: ComponentCount, declared: [Interaction]) -> 
   claim result.interactions.all_distinct(interaction => interaction)
 
   var interactions = List<Interaction>()
-  for at, interaction in declared {
-    invariant interactions.size <= at
-
-    interactions.push_unique(interaction)
-  }
+  for interaction in declared { interactions.push_unique(interaction) }
 
   Product { component_count, interactions }
 }

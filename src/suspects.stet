@@ -25,7 +25,6 @@ pub fn find(product: Product, measured: [Build]) -> List<Flags> {
 
   distinct = Set.of(measured).keys()
   prove every build in measured { distinct.has(build) }
-  prove every build in distinct { measured.has(build) }
   if solve(product, distinct) is :solved(solutions) {
     prove fits(solutions.example(), product, measured)
     return []
@@ -33,7 +32,6 @@ pub fn find(product: Product, measured: [Build]) -> List<Flags> {
 
   prove nothing_fits(product, measured)
   (basis, kept) = basis_of(product, distinct)
-  prove is_basis_of(basis, kept, product, measured)
   prove every pair: Flags {
     would_fit(:joint(pair), product, measured) == passes(basis, kept, product, pair, distinct)
   } by {
@@ -103,9 +101,7 @@ fn basis_of(product: Product, builds: [Build]) -> (Basis, List<Build>) {
   claim is_basis_of(result.0, result.1, product, builds)
 
   var basis = Basis(product.term_count() + 2), kept = List<Build>()
-  for at, build in builds {
-    invariant is_basis_of(basis, kept, product, builds[..at])
-
+  for build in builds {
     if basis.add(row_of(product, build)) { kept.push(build) }
   }
 

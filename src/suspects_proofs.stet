@@ -114,9 +114,6 @@ proof fn fitting_pair_adds_up(
   require fits_with(more, :joint(pair), product, measured)
   claim every build in measured { adds_up(basis, kept, product, pair, build) }
 
-  prove not fits(more.costs, product, measured)
-  prove more.extra != 0
-
   x = Assignment {
     numerators: more.costs.numerators + [-more.costs.denominator],
     denominator: -more.extra,
@@ -127,10 +124,6 @@ proof fn fitting_pair_adds_up(
   }
 
   column = column_for(pair, kept)
-  prove every at in 0..kept.size { x.satisfies(basis.rows[at], column[at]) } by {
-    prove measured.has(kept[at]) and basis.rows[at] == row_for(product, kept[at])
-    prove x.satisfies(row_for(product, kept[at]), entry(pair, kept[at]))
-  }
 
   prove every build in measured { adds_up(basis, kept, product, pair, build) } by {
     linear.solutions_agree(basis, column, x, row_for(product, build), entry(pair, build))
@@ -166,11 +159,8 @@ proof fn fitting_pair_takes_sizes(
       size_under(product, costs, build.flags) == build.bytes * costs.denominator
     } by {
       row_sum(product, build, x, stand_in, 0)
-      prove size_under(product, stand_in, build.flags) == entry(pair, build) * x.denominator
-      prove size_under(product, more.costs, build.flags) + entry(pair, build) * more.extra
-        == build.bytes * more.costs.denominator
     }
 
-    prove fits(costs, product, measured)
+    prove fits(costs, product, measured)  // But no costs do.
   }
 }

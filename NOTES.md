@@ -1,7 +1,7 @@
 # Notes
 
 ## Open questions about the spec
-None.
+- Which build should be named when my usual flags would keep it from settling my question? The ticket on usual flags says to put them all on, but rule 2 says that the build settles the question, and both can't always hold. With just {} measured, if I ask about {2} with usual flags {3}, measuring {2, 3} wouldn't give me the size of {2}. For now rule 2 wins, on just those inputs, as under "Other rules" below.
 
 ## Rules that must always hold
 1. A size or a cost that I'm given is the one under every cost assignment that fits all my measurements. A cost assignment has a base, a cost for each flag and one for each interaction that I declared.
@@ -12,13 +12,17 @@ None.
 6. A flag outside the component count that I declared is rejected, in a measurement, an interaction or a question.
 7. Declaring one more interaction never causes a conflict, and never changes a size that I was given into another size. At most it becomes a refusal.
 8. A pair of flags is a suspect exactly when my builds conflict, and declaring it as a joint interaction would end that.
+9. My usual flags never change a size that I'm given, or whether I'm refused.
+10. The build to measure has no flag that I neither asked about nor gave as usual.
 
 ## Other rules
 - Any cost may be negative or a fraction of a byte, so builds that only such costs explain aren't a conflict. A size that no build could have, such as 100.5 or -20 bytes, is reported exactly, as an answer of its own kind.
 - No size is given while builds conflict, not even a measured one.
 - The same kind of interaction with the same flags, declared twice, is one interaction. Their order changes no size, cost or conflict.
 - A flag's cost is its own part, apart from any interaction.
-- The flag set to measure is the one that was asked about, less the flags whose own costs are known. But a flag stays if it's in an interaction whose cost is open, even one that doesn't count in that set. So it may be the very set that was asked about, or the empty one. If it can't be built, measuring the set that was asked about settles the question too.
+- With no usual flags, the flag set to measure is the one that was asked about, less the flags whose own costs are known. But a flag stays if it's in an interaction whose cost is open, even one that doesn't count in that set. So it may be the very set that was asked about, or the empty one. If it can't be built, measuring the set that was asked about settles the question too.
+- My usual flags are put on in that set, all of them, whenever measuring it would still settle my question. If it wouldn't, the only ones put on are those whose own costs are known and that are in no interaction whose cost is open. That needn't be as many as could be.
+- A usual flag outside the component count is rejected even if the size is known, naming the lowest. The flags that I asked about are checked first.
 - A conflict has four builds if two pairs of builds differ by just the same flag, which switches the same interactions in both, and they disagree on what it adds. Otherwise it has at most components plus interactions plus two. Either way it has no build to spare, but it needn't be the smallest possible.
 - Builds with few flags are preferred: no conflict of the same kind is made of builds that all have fewer flags than the fullest that's shown. That gives way if builds that are nearly alike, such as an edition with and without a bundle of flags, show a conflict in fewer builds. To find those, each build is compared with the 1,000 before it in order of flag count.
 - For a flag set that has several sizes, the pair is its first measurement and the first that differs. Other conflicts aren't reported until no such set is left.
@@ -26,4 +30,4 @@ None.
 - Fitting and finding suspects reject the same things, ahead of any conflict. Interactions are checked first, in the order given: for the lowest unknown flag, and then for having fewer than two flags. Then the lowest unknown flag is named in the first build that has any. `Flags.of` names the first number in its list that's outside 0 to 127, and gives the count as 128.
 - Asking for the cost of an interaction that I didn't declare is rejected as undeclared, even if it also has an unknown flag or too few.
 - A measured size is from 0 to 2^63 - 1 bytes, and a component count from 0 to 128. Their types enforce that, so a caller checks a number from outside with `ByteCount.of` or `ComponentCount.of`.
-- A program that declares no interactions needs no change, and is as fast as before. So `fit` has no failure about them.
+- A program that declares no interactions and gives no usual flags needs no change, and is as fast as before. So `fit` has no failure about them.

@@ -99,6 +99,22 @@ pub fn Solutions.determines(self, unknown: Int) -> Bool {
   true
 }
 
+// Returns true if the sum that's `measured` is open, and learning it would leave just one value for
+// the sum that's `wanted`. It would if every direction changes the two in the same proportion.
+pub fn Solutions.would_settle(self, measured: [Int], wanted: [Int]) -> Bool {
+  require measured.size == @point.size, wanted.size == @point.size
+
+  at = @find_pivot(measured) else return false
+  slope = weighted_sum(measured, @directions[at])
+  share = weighted_sum(wanted, @directions[at])
+  for direction in @directions {
+    change = weighted_sum(wanted, direction).mul(slope)
+    if not change.sub(weighted_sum(measured, direction).mul(share)).is_zero() { return false }
+  }
+
+  true
+}
+
 // Keeps the solutions whose weighted sum is `total`, unless that would leave none.
 pub fn Solutions.add(edit self, weights: [Int], total: Int) -> Effect {
   require weights.size == @point.size

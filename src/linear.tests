@@ -54,6 +54,36 @@ test "an unknown that's determined is zero in the example only if its value is" 
   expect not solutions.is_zero_in_example(0) and solutions.is_zero_in_example(1)
 }
 
+test "an open sum settles another that moves in proportion to it" {
+  var solutions = Solutions(3)
+  _ = solutions.add([1, -1, 0], 5)
+  expect solutions.would_settle([0, 1, 0], [1, 0, 0])
+  expect solutions.would_settle([1, 1, 2], [-1, 0, -1])
+  expect not solutions.would_settle([1, 0, 1], [1, 0, 0])
+  expect not solutions.would_settle([1, 1, 1], [1, 0, 1])
+
+  // A sum that's known already tells nothing.
+  expect not solutions.would_settle([1, -1, 0], [1, 0, 0])
+}
+
+// Weights are small, so that sums are often in proportion.
+type Weight = Int where -1 <= it <= 2
+
+test "a sum would settle another just when adding it does" (
+  rows: List<[Weight; 4]>,
+  one: [Weight; 4],
+  other: [Weight; 4],
+) {
+  (measured, wanted) = (one.map(weight => Int(weight)), other.map(weight => Int(weight)))
+  var solutions = Solutions(4)
+  for row in rows {
+    _ = solutions.add(row.map(weight => Int(weight)), 1)
+    var after = copy solutions
+    is_settled = after.add(measured, 7) == :narrowed and after.value_of(wanted) is not none
+    expect solutions.would_settle(measured, wanted) == is_settled
+  }
+}
+
 test "a row's multiples can be fractions" {
   var basis = Basis(3)
   expect basis.add([1, 1, 0]) and basis.add([0, 1, 1]) and not basis.add([1, 2, 1])

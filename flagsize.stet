@@ -36,7 +36,7 @@ pub type Answer =
   | impossible(Fraction)
   // They disagree. Measuring a build with these flags would settle it. They're the flags that were
   // asked about, less those whose own costs are known and that are in no interaction whose cost is
-  // open.
+  // open, and with the usual flags on too, as `size_of` says.
   | measure(Flags)
 
 pub Answer is Shown {
@@ -168,12 +168,22 @@ pub fn find_suspects(
 }
 
 // Says how big a build with just these flags is, or what to measure to find out.
-pub fn Model.size_of(self, enabled: Flags) -> Answer fails UnknownFlag {
+//
+// The `usual` flags never change a size. They're put on in the build to measure, unless it would
+// then not settle the question. In that case, it gets just those whose costs are all known.
+pub fn Model.size_of(self, enabled: Flags, usual: Flags = Flags {}) -> Answer fails UnknownFlag {
   // Reducing a fraction divides by the library's gcd, which isn't proved to be a factor.
   claim never panics except [fraction.divide_exactly, "deep recursion"]
   claim terminates
-  claim succeeds == enabled.is_within(@component_count)
-  claim if fails unknown { unknown.is_lowest_in(enabled, @component_count) }
+  claim succeeds == (enabled.is_within(@component_count) and usual.is_within(@component_count))
+  claim if fails unknown {
+    if enabled.is_within(@component_count) {
+      unknown.is_lowest_in(usual, @component_count)
+    } else {
+      unknown.is_lowest_in(enabled, @component_count)
+    }
+  }
+
   claim if succeeds {
     match result {
       :size(bytes) => every costs: Costs {
@@ -191,16 +201,18 @@ pub fn Model.size_of(self, enabled: Flags) -> Answer fails UnknownFlag {
         and @leaves_open(missing)
         and missing.is_within(@component_count)
         and @settles(missing, enabled)
-        and @are_open_flags(missing, enabled)
+        and @is_build_to_measure(missing, enabled, usual)
+        and if usual == Flags {} { @are_open_flags(missing, enabled) }
     }
   }
 
   enabled.check_within(@component_count)
+  usual.check_within(@component_count)
   weights = @product.weights_of(enabled)
   proof builds.weights_give_size(@product, weights, enabled)
   bytes = @solutions.value_of(weights) else {
     proof linear.example_is_a_solution(@solutions)
-    return :measure(@without_known_costs(enabled))
+    return :measure(@build_to_measure(enabled, usual))
   }
 
   if bytes.to_int() is some(whole) and whole >= 0 {
@@ -274,18 +286,46 @@ pub fn Model.cost_of_interaction(self, interaction: Interaction) -> Fraction? fa
   @solutions.value_at(@component_count + at + 1)
 }
 
-// The two sets' sizes differ by a known amount, so measuring either one gives the other's.
-fn Model.without_known_costs(self, enabled: Flags) -> Flags {
-  proved require enabled.is_within(@component_count)
-  claim @are_open_flags(result, enabled) and @settles(result, enabled)
+// A usual flag with an open cost can hide what was asked about, since a build has just one size. It
+// often doesn't, as when a bundle's cost is known though none of its flags' are, so that's tested.
+fn Model.build_to_measure(self, enabled: Flags, usual: Flags) -> Flags {
+  proved require enabled.is_within(@component_count), usual.is_within(@component_count)
+  proved require @leaves_open(enabled)
+  claim @is_build_to_measure(result, enabled, usual) and @settles(result, enabled)
 
-  var missing = enabled
+  safe = @with_known_flags_as_usual(enabled, usual)
+  routine = safe.union(usual)
+  if routine == safe { return safe }
+
+  (measured, wanted) = (@product.weights_of(routine), @product.weights_of(enabled))
+  if @solutions.would_settle(measured, wanted) { routine } else { safe }
+}
+
+// A flag whose costs are all known is on if it's usual, and any other is on if it's enabled. So the
+// size differs from that of `enabled` by a known amount, and measuring either gives the other.
+fn Model.with_known_flags_as_usual(self, enabled: Flags, usual: Flags) -> Flags {
+  proved require enabled.is_within(@component_count), usual.is_within(@component_count)
+  claim every flag in 0..128 {
+    result.has(flag) == if @fixes_all_costs(flag) { usual.has(flag) } else { enabled.has(flag) }
+  }
+
+  claim @settles(result, enabled)
+
+  var missing = enabled.union(usual)
   for flag in 0..@component_count {
     invariant every other in 0..128 {
-      missing.has(other) == (enabled.has(other) and not (other < flag and @fixes_all_costs(other)))
+      missing.has(other)
+        == if other >= flag {
+          enabled.has(other) or usual.has(other)
+        } else if @fixes_all_costs(other) {
+          usual.has(other)
+        } else {
+          enabled.has(other)
+        }
     }
 
-    if @knows_all_costs(flag) { missing = missing.without(flag) }
+    source = if @knows_all_costs(flag) { usual } else { enabled }
+    if not source.has(flag) { missing = missing.without(flag) }
   }
 
   prove every a: Costs {
@@ -350,6 +390,19 @@ pub spec fn Model.settles(self, missing: Flags, enabled: Flags) -> Bool {
 pub spec fn Model.are_open_flags(self, missing: Flags, enabled: Flags) -> Bool {
   every flag in 0..128 {
     missing.has(flag) == (enabled.has(flag) and not @fixes_all_costs(flag))
+  }
+}
+
+// Whether `missing` has those flags, and the usual ones. A usual flag that has a part in a cost
+// that isn't known is added only if a build with all of the usual flags would settle the question.
+pub spec fn Model.is_build_to_measure(self, missing: Flags, enabled: Flags, usual: Flags) -> Bool {
+  every flag in 0..128 {
+    missing.has(flag)
+      == if @fixes_all_costs(flag) {
+        usual.has(flag)
+      } else {
+        enabled.has(flag) or (usual.has(flag) and @settles(missing.union(usual), enabled))
+      }
   }
 }
 

@@ -103,6 +103,12 @@ pub fn Flags.without(self, flag: Int) -> Flags {
   Flags { mask: @mask.bit_xor(only(flag)) }
 }
 
+pub fn Flags.union(self, other: Flags) -> Flags {
+  claim every flag: Int { result.has(flag) == (@has(flag) or other.has(flag)) }
+
+  Flags { mask: @mask.bit_or(other.mask) }
+}
+
 // Returns the enabled flags, lowest first.
 pub fn Flags.list(self) -> List<Int> {
   claim every flag: Int { result.has(flag) == @has(flag) }
@@ -120,7 +126,7 @@ pub fn Flags.check_within(self, component_count: ComponentCount) fails UnknownFl
   claim succeeds == @is_within(component_count)
   claim if fails unknown { unknown.is_lowest_in(self, component_count) }
 
-  for flag in component_count..max_components {
+  for flag in component_count..@mask.bit_width() {
     if @has(flag) { fail UnknownFlag { flag, component_count } }
   }
 }

@@ -10,6 +10,7 @@ test "a set has just the flags that it was made of" (numbers: List<Flag>) {
 
 expect Flags.of([0, 63, 64, 127]).mask == U128 { high: 1 << 63 | 1, low: 1 << 63 | 1 }
 expect Flags.of([1, 64, 127]).without(64).without(2).without(-1) == Flags.of([1, 127])
+expect Flags.of([1, 64]).union(Flags.of([1, 2, 127])) == Flags.of([1, 2, 64, 127])
 expect "{Flags.of([127, 3, 0])} {Flags {}}" == `{0, 3, 127} {}`
 
 test "a number that has no bit in the mask is rejected" {

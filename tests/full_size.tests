@@ -33,6 +33,16 @@ test "one build short of full rank, measuring what's named settles every size" {
   for build in builds { expect complete.size_of(build.flags) == :size(build.bytes) }
 }
 
+// No single cost is known in either model. With one degree of freedom left, any open build will do.
+test "usual flags are put on among dense builds only if that settles the question" {
+  set_time_limit(120s)
+  builds = dense_builds(130)
+  (asked, usual) = (builds[128].flags, builds[129].flags)
+  expect fit(128, builds[..128]).size_of(asked, usual)
+    == :measure(Flags.of(asked.list() + usual.list()))
+  expect fit(128, builds[..64]).size_of(asked, usual) == :measure(asked)
+}
+
 test "a size that's one byte off is caught among dense builds" {
   set_time_limit(120s)
   var builds = dense_builds(130)

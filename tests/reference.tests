@@ -355,3 +355,49 @@ test "one more interaction causes no conflict, and at most turns a size into a r
     expect answer is :measure(_) or answer == before.size_of(flags_of(mask))
   }
 }
+
+// Whether a build's size is open, and measuring it would determine the size that was asked about.
+fn World.is_settled_by(self, asked: Flags, flags: Flags) -> Bool {
+  longer = @builds + [Build { flags, bytes: 0 }]
+  not is_determined(@declared, @builds, row_of(@declared, flags))
+    and is_determined(@declared, longer, row_of(@declared, asked))
+}
+
+fn World.check_usual(self, model: Model, asked: Flags, usual: Flags) {
+  (plain, answer) = (model.size_of(asked), model.size_of(asked, usual))
+  :measure(bare) = plain else {
+    expect answer == plain
+    return
+  }
+
+  routine = Flags.of(bare.list() + usual.list())
+  open = @declared.filter(interaction => model.cost_of_interaction(interaction) is none)
+  known = usual.list().filter(flag => {
+    model.cost_of(flag) is not none and not open.any(interaction => interaction.flags().has(flag))
+  })
+
+  expected = if @is_settled_by(asked, routine) { routine } else { Flags.of(bare.list() + known) }
+  expect answer == :measure(expected) and @is_settled_by(asked, expected)
+}
+
+test "every question with every set of usual flags, for any builds of three components" {
+  set_time_limit(120s)
+  declared: List<Interaction> =
+    each([], [:joint(flags_of(3))], [:shared(flags_of(3))], [:joint(flags_of(7))])
+  masks = List.filled_by(8, mask => mask).filter(_ => each(false, true))
+  builds = masks.map(mask => Build { flags: flags_of(mask), bytes: 100 + mask })
+  world = World { count: 3, declared, builds }
+  model = fit_with(3, builds, declared)
+  for asked in 0..8 {
+    for usual in 0..8 { world.check_usual(model, flags_of(asked), flags_of(usual)) }
+  }
+}
+
+test "usual flags among up to six components with interactions" (seed: u64) {
+  var rng = random.new(seed)
+  world = interacting_world(edit rng)
+  model = fit_with(world.count, world.builds, world.declared) catch Conflict(_) { return }
+  for asked in 0..1 << world.count {
+    world.check_usual(model, flags_of(asked), flags_of(rng.below(1 << world.count)))
+  }
+}

@@ -50,6 +50,19 @@ fn main() {
     })
   }
 
+  // Usual flags take longest when their costs are open but their total is known.
+  usual = builds[0].flags
+  partial = fit(128, builds[..64] + [Build { flags: Flags {}, bytes: 5_000_000 }])
+  time("1000 refusals with usual flags", () => {
+    kept = builds[1..1001].count(build => {
+      asked = Flags { mask: build.flags.mask.bit_or(usual.mask).bit_xor(usual.mask) }
+      answer = partial.size_of(asked, usual) catch _ { panic("every flag is below 128") }
+      answer == :measure(asked.union(usual))
+    })
+
+    "{kept} kept them all"
+  })
+
   builds[0].bytes += 1
   for count in [130, builds.size] {
     time("{count} builds, one of them wrong", () => fit_outcome(builds[..count]))

@@ -13,7 +13,7 @@ import ./src/fraction
 import ./src/input
 import ./src/interactions
 import ./src/linear { Solutions, item }
-import ./src/product
+import ./src/product { are_weights_of }
 import ./src/suspects
 
 pub type Build = builds.Build
@@ -295,9 +295,11 @@ fn Model.build_to_measure(self, enabled: Flags, usual: Flags) -> Flags {
 
   safe = @with_known_flags_as_usual(enabled, usual)
   routine = safe.union(usual)
+  prove routine.union(usual) == routine
   if routine == safe { return safe }
 
   (measured, wanted) = (@product.weights_of(routine), @product.weights_of(enabled))
+  proof sums_settle_sizes(self, routine, measured, enabled, wanted)
   if @solutions.would_settle(measured, wanted) { routine } else { safe }
 }
 
@@ -353,6 +355,24 @@ fn Model.knows_all_costs(self, flag: Int) -> Bool {
   }
 
   @solutions.determines(flag + 1)
+}
+
+// What the solver says of two sums holds of the two builds whose sizes they are.
+proof fn sums_settle_sizes(
+  model: Model,
+  missing: Flags,
+  measured: [Int],
+  enabled: Flags,
+  wanted: [Int],
+) {
+  require are_weights_of(model.product, measured, missing)
+  require are_weights_of(model.product, wanted, enabled), model.leaves_open(enabled)
+  claim model.settles(missing, enabled)
+    == (model.solutions.leaves_open(measured) and model.solutions.settles(measured, wanted))
+
+  builds.weights_give_size(model.product, measured, missing)
+  builds.weights_give_size(model.product, wanted, enabled)
+  prove model.settles(missing, enabled) == model.solutions.settles(measured, wanted)
 }
 
 // The claims above are written in these terms, and in those at the end of src/builds.stet.

@@ -14,11 +14,12 @@ pub proof fn a_reported_size_is_the_only_one(
   measured: [Build],
   declared: [Interaction],
   asked: Flags,
+  usual: Flags,
   costs: Costs,
 ) {
   require fits(costs, Product(count, declared), measured)
   claim if fit_with(count, measured, declared) returns model
-      and model.size_of(asked) returns :size(bytes) {
+      and model.size_of(asked, usual) returns :size(bytes) {
     size_under(Product(count, declared), costs, asked) == bytes * costs.denominator
   }
 }
@@ -47,11 +48,12 @@ pub fn what_is_named_is_not_already_known(
   measured: [Build],
   declared: [Interaction],
   asked: Flags,
+  usual: Flags,
 ) -> Bool {
   claim succeeds and result
 
   model = fit_with(count, measured, declared) catch _ { return true }
-  :measure(missing) = (model.size_of(asked) catch _ { return true }) else return true
+  :measure(missing) = (model.size_of(asked, usual) catch _ { return true }) else return true
   answer = model.size_of(missing)
   proof {
     if answer is :size(bytes) { one_size_closes(model, missing, bytes, 1) }
@@ -69,6 +71,7 @@ pub fn measuring_what_is_named_ends_the_refusal(
   measured: [Build],
   declared: [Interaction],
   asked: Flags,
+  usual: Flags,
   extra: Build,
   longer: [Build],
 ) -> Bool {
@@ -76,10 +79,47 @@ pub fn measuring_what_is_named_ends_the_refusal(
   claim succeeds and result
 
   model = fit_with(count, measured, declared) catch _ { return true }
-  if (model.size_of(asked) catch _ { return true }) != :measure(extra.flags) { return true }
+  if (model.size_of(asked, usual) catch _ { return true }) != :measure(extra.flags) { return true }
   refitted = fit_with(count, longer, declared) catch _ { return true }
   proof settled_size_is_closed(model, refitted, measured, longer, extra, asked)
-  refitted.size_of(asked) is not :measure(_)
+  refitted.size_of(asked, usual) is not :measure(_)
+}
+
+pub fn usual_flags_change_no_size_or_refusal(model: Model, asked: Flags, usual: Flags) -> Bool {
+  proved require asked.is_within(model.component_count), usual.is_within(model.component_count)
+  claim succeeds and result
+
+  (plain, answer) = (model.size_of(asked), model.size_of(asked, usual))
+  if plain is :measure(_) { answer is :measure(_) } else { answer == plain }
+}
+
+pub proof fn what_is_named_was_asked_about_or_usual(model: Model, asked: Flags, usual: Flags) {
+  claim if model.size_of(asked, usual) returns :measure(named) {
+    every flag: Int {
+      if named.has(flag) { asked.has(flag) or usual.has(flag) }
+    }
+  }
+}
+
+// `bare` is the build that's named with no usual flags.
+pub proof fn usual_flags_are_all_on_if_that_settles_it(model: Model, asked: Flags, usual: Flags) {
+  claim if model.size_of(asked) returns :measure(bare)
+      and model.size_of(asked, usual) returns :measure(named) {
+    if model.settles(bare.union(usual), asked) {
+      named == bare.union(usual)
+    } else {
+      every flag in 0..128 {
+        named.has(flag) == (bare.has(flag) or (usual.has(flag) and model.fixes_all_costs(flag)))
+      }
+    }
+  } by {
+    if model.size_of(asked) returns :measure(bare)
+        and model.size_of(asked, usual) returns :measure(named) {
+      flags.same_flags_are_equal(bare.union(usual), named.union(usual))
+      prove bare.union(usual) == named.union(usual)
+      flags.same_flags_are_equal(named, bare.union(usual))
+    }
+  }
 }
 
 pub fn two_sizes_for_one_set_are_a_conflict(

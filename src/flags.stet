@@ -205,6 +205,6 @@ pub proof fn pair_is_two_flags(flags: Flags, component_count: Int) {
   same_flags_are_equal(flags, pair(flags.lowest(), flags.highest()))
 }
 
-proof fn same_flags_are_equal(a: Flags, b: Flags) {
+pub proof fn same_flags_are_equal(a: Flags, b: Flags) {
   claim if every flag in 0..128 { a.has(flag) == b.has(flag) } { a == b }
 }

@@ -103,15 +103,23 @@ pub fn Solutions.determines(self, unknown: Int) -> Bool {
 // the sum that's `wanted`. It would if every direction changes the two in the same proportion.
 pub fn Solutions.would_settle(self, measured: [Int], wanted: [Int]) -> Bool {
   require measured.size == @point.size, wanted.size == @point.size
+  claim result == (@leaves_open(measured) and @settles(measured, wanted))
 
   at = @find_pivot(measured) else return false
+  proof direction_changes_sum(self, measured, at)
   slope = weighted_sum(measured, @directions[at])
   share = weighted_sum(wanted, @directions[at])
-  for direction in @directions {
+  for other, direction in @directions {
+    invariant every i in 0..other { @are_in_proportion(measured, wanted, at, i) }
+
     change = weighted_sum(wanted, direction).mul(slope)
-    if not change.sub(weighted_sum(measured, direction).mul(share)).is_zero() { return false }
+    if not change.sub(weighted_sum(measured, direction).mul(share)).is_zero() {
+      proof disproportion_leaves_open(self, measured, wanted, at, other)
+      return false
+    }
   }
 
+  proof proportion_settles(self, measured, wanted, at)
   true
 }
 
@@ -263,6 +271,10 @@ pub spec fn Assignment.agrees_at(self, other: Assignment, unknown: Int) -> Bool 
   item(@numerators, unknown) * other.denominator == item(other.numerators, unknown) * @denominator
 }
 
+pub spec fn Assignment.same_sum(self, other: Assignment, weights: [Int]) -> Bool {
+  @sum(weights) * other.denominator == other.sum(weights) * @denominator
+}
+
 pub spec fn Solutions.unknown_count(self) -> Int { @point.size }
 
 // How many more equations could narrow the solutions.
@@ -293,6 +305,15 @@ pub spec fn Solutions.fixes(self, unknown: Int) -> Bool {
 // Whether two solutions differ in this weighted sum.
 pub spec fn Solutions.leaves_open(self, weights: [Int]) -> Bool {
   any x: Assignment { @has(x) and not @agrees_on(x, weights) }
+}
+
+// Whether any two solutions that agree on one weighted sum also agree on the other.
+pub spec fn Solutions.settles(self, measured: [Int], wanted: [Int]) -> Bool {
+  every a: Assignment {
+    every b: Assignment {
+      if @has(a) and @has(b) and a.same_sum(b, measured) { a.same_sum(b, wanted) }
+    }
+  }
 }
 
 // Whether x gives this weighted sum the value that the example does.

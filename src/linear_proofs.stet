@@ -190,6 +190,115 @@ proof fn direction_changes_unknown(solutions: Solutions, unknown: Int, at: Int) 
   direction_changes_sum(solutions, unit, at)
 }
 
+// Whether the directions at i and j change the sums f and g in the same proportion.
+spec fn Solutions.are_in_proportion(self, f: [Int], g: [Int], i: Int, j: Int) -> Bool {
+  0 <= i < @directions.size
+    and 0 <= j < @directions.size
+    and dot(g, values(@directions[j])) * dot(f, values(@directions[i]))
+      == dot(f, values(@directions[j])) * dot(g, values(@directions[i]))
+}
+
+// No direction changes a certain mix of f and g, so all of the solutions agree on that mix.
+proof fn proportion_settles(solutions: Solutions, f: [Int], g: [Int], at: Int) {
+  require f.size == solutions.point.size, g.size == f.size, 0 <= at < solutions.directions.size
+  require dot(f, values(solutions.directions[at])) != 0
+  require every i in 0..solutions.directions.size { solutions.are_in_proportion(f, g, at, i) }
+  claim solutions.settles(f, g)
+
+  slope = dot(f, values(solutions.directions[at]))
+  share = dot(g, values(solutions.directions[at]))
+  fixed = mix(g, slope, f, share)
+  prove every i in 0..solutions.directions.size {
+    dot(fixed, values(solutions.directions[i])) == 0
+  } by {
+    prove solutions.are_in_proportion(f, g, at, i)
+    dot_of_mixed_weights(g, slope, f, share, values(solutions.directions[i]))
+  }
+
+  prove every a: Assignment {
+    every b: Assignment {
+      if solutions.has(a) and solutions.has(b) and a.same_sum(b, f) { a.same_sum(b, g) }
+    }
+  } by {
+    solutions_share_sum(solutions, fixed, a, b)
+    mix_gives_sum(a, b, g, slope, f, share)
+  }
+}
+
+proof fn solutions_share_sum(solutions: Solutions, f: [Int], a: Assignment, b: Assignment) {
+  require f.size == solutions.point.size, ignores(f, solutions.directions)
+  claim if solutions.has(a) and solutions.has(b) { a.same_sum(b, f) }
+
+  solution_agrees(solutions, f, a)
+  solution_agrees(solutions, f, b)
+  sum = dot(f, values(solutions.point))
+  same_ratio(a.sum(f), a.denominator, sum, solutions.denominator.value(), b.sum(f), b.denominator)
+}
+
+proof fn mix_gives_sum(a: Assignment, b: Assignment, g: [Int], slope: Int, f: [Int], share: Int) {
+  require f.size == g.size, slope != 0
+  claim if a.same_sum(b, mix(g, slope, f, share)) and a.same_sum(b, f) { a.same_sum(b, g) }
+
+  dot_of_mixed_weights(g, slope, f, share, a.numerators)
+  dot_of_mixed_weights(g, slope, f, share, b.numerators)
+  parts_cancel(a.sum(g), b.sum(g), slope, a.sum(f), b.sum(f), share, a.denominator, b.denominator)
+}
+
+proof fn parts_cancel(
+  g_a: Int,
+  g_b: Int,
+  slope: Int,
+  f_a: Int,
+  f_b: Int,
+  share: Int,
+  a: Int,
+  b: Int,
+) {
+  require slope != 0
+  claim if (g_a * slope - f_a * share) * b == (g_b * slope - f_b * share) * a
+      and f_a * b == f_b * a {
+    g_a * b == g_b * a
+  }
+}
+
+// A step along a mix of the two directions is another solution, with the same f and another g.
+proof fn disproportion_leaves_open(solutions: Solutions, f: [Int], g: [Int], i: Int, j: Int) {
+  require f.size == solutions.point.size, g.size == f.size
+  require 0 <= i < solutions.directions.size, 0 <= j < solutions.directions.size
+  require not solutions.are_in_proportion(f, g, i, j)
+  claim not solutions.settles(f, g)
+
+  point = values(solutions.point)
+  (one, other) = (values(solutions.directions[i]), values(solutions.directions[j]))
+  step = mix(other, dot(f, one), one, dot(f, other))
+  moved = Assignment {
+    numerators: mix(point, 1, step, 1),
+    denominator: solutions.denominator.value(),
+  }
+
+  prove every form: Form {
+    if form.weights.size == point.size and ignores(form.weights, solutions.directions) {
+      solutions.agrees_on(moved, form.weights)
+    }
+  } by {
+    dot_is_linear(form.weights, step, 1, other, dot(f, one), one, dot(f, other), point.size)
+    dot_is_linear(form.weights, moved.numerators, 1, point, 1, step, 1, point.size)
+  }
+
+  prove moved.same_sum(solutions.example(), f) by {
+    dot_is_linear(f, step, 1, other, dot(f, one), one, dot(f, other), point.size)
+    dot_is_linear(f, moved.numerators, 1, point, 1, step, 1, point.size)
+  }
+
+  prove not moved.same_sum(solutions.example(), g) by {
+    dot_is_linear(g, step, 1, other, dot(f, one), one, dot(f, other), point.size)
+    dot_is_linear(g, moved.numerators, 1, point, 1, step, 1, point.size)
+  }
+
+  example_is_a_solution(solutions)
+  prove solutions.has(moved)
+}
+
 proof fn step_keeps_solutions(
   before: Solutions,
   after: Solutions,

@@ -18,6 +18,31 @@ fn main() {
 }
 ```
 
+## Keeping your usual flags on
+A refusal leaves out the flags whose costs are known. If it's easier to build with some flags on, give them with the question.
+
+```stet
+import team/flagsize { Build, Flags, fit }
+
+fn main() {
+  model = fit(4, [
+    Build { flags: Flags {}, bytes: 1000 },
+    Build { flags: Flags.of([0]), bytes: 1200 },
+    Build { flags: Flags.of([1]), bytes: 1300 },
+  ])
+
+  (asked, usual) = (Flags.of([0, 1, 2]), Flags.of([0]))
+  Console.print("{model.size_of(asked)}")  // unknown until {2} is measured
+  Console.print("{model.size_of(asked, usual)}")  // unknown until {0, 2} is measured
+  Console.print("{model.size_of(Flags.of([1]), usual)}")  // 1,300 bytes, which is just {1}
+
+  // Flag 3's cost is open too, so measuring {0, 2, 3} wouldn't settle the question.
+  Console.print("{model.size_of(asked, Flags.of([0, 3]))}")  // unknown until {0, 2} is measured
+}
+```
+
+Usual flags never change a size, or whether you're refused. They're all put on in the build to measure, unless it would then not settle your question. In that case, the only ones put on are those whose own costs are known and that are in no interaction whose cost is open.
+
 ## When components interact
 If two components share a library, no costs fit your builds, and you get a conflict in place of any size. Ask for the suspects, and declare the one that's real.
 
@@ -57,16 +82,16 @@ demo/main.stet settles a refusal, and then goes from a conflict to a size. `stet
 | `fit(component_count, builds)` | A `Model`, or it fails with a `Conflict`. To add a measurement, fit the longer list. |
 | `fit_with(component_count, builds, interactions)` | The same, with a cost for each interaction. |
 | `find_suspects(component_count, builds, interactions = [])` | Each pair of flags that would make all the builds fit as one more joint interaction, by lower flag and then by higher. There are none if the builds fit already, or if no single pair would do. |
-| `model.size_of(flags)` | `:size(bytes)`, or `:measure(flags)` with a build that would settle it. It's `:impossible(fraction)` if the measurements force a size that's negative, fractional or too large for an Int. |
+| `model.size_of(flags, usual = Flags {})` | `:size(bytes)`, or `:measure(flags)` with a build that would settle it. It's `:impossible(fraction)` if the measurements force a size that's negative, fractional or too large for an Int. |
 | `model.cost_of(flag)` | The bytes that one flag adds, apart from any interaction, as an exact `Fraction`, or none if that's still open. |
 | `model.cost_of_interaction(interaction)` | The same for an interaction. It fails with `NotDeclared` for any that the model wasn't fitted with. |
 
-All but the last fail with `UnknownFlag` for a flag that's out of range. `fit_with` and `find_suspects` fail with `TooFewFlags` for an interaction that has fewer than two.
+All but the last fail with `UnknownFlag` for a flag that's out of range, even a usual one. `fit_with` and `find_suspects` fail with `TooFewFlags` for an interaction that has fewer than two.
 
 A `Conflict` has `groups` of builds, and no costs fit any one group. It has a pair for each flag set that was measured with different sizes, or else one group in which every build is needed for the conflict. That group needn't be the smallest possible. It's a few builds when similar builds show the conflict, but otherwise it can have as many as components plus interactions plus two, even where four would do.
 
 ## Speed
-With 128 components, fitting 129 dense builds takes about 0.1 s, and 100,000 take 0.4 s. Explaining a conflict among those takes about a second, and a question takes some microseconds. While many costs are still open, each build or question can take up to 0.1 ms, so 100,000 repeats of 32 builds take about 8 s. bench/main.stet times these.
+With 128 components, fitting 129 dense builds takes about 0.1 s, and 100,000 take 0.4 s. Explaining a conflict among those takes about a second, and a question takes some microseconds. While many costs are still open, each build or question can take up to 0.1 ms, so 100,000 repeats of 32 builds take about 8 s. Usual flags whose costs are open can add about 0.1 ms to a refusal. bench/main.stet times these.
 
 With 16 interactions and 1,000 dense builds, fitting takes about 0.2 s, explaining a conflict 1 s and finding suspects 1.5 s, or 3 s if thousands of pairs fit every build. bench/interactions.stet times these. Suspects among 100,000 dense builds take about 40 s. There's no limit on interactions, but hundreds are slow. With 128, those three jobs take about 1, 6 and 6 s, and with 384 they take 12 s, 2 minutes and 1.5 minutes.
 
@@ -74,13 +99,14 @@ With 16 interactions and 1,000 dense builds, fitting takes about 0.2 s, explaini
 A cost assignment here has a base, a cost for each flag and one for each different interaction, which may be any fractions, positive or negative. What's said of fitting holds for both `fit` and `fit_with`. The claims are in flagsize.stet and proved.stet.
 - Fitting always ends and never panics. It reports a conflict exactly when its input is valid and no cost assignment fits.
 - A reported size, or the reported cost of a flag or an interaction, is the one given by every cost assignment that fits all the measurements. A cost is open only if two of them disagree on it.
-- A size is refused only if two such assignments disagree on it. They also leave the named build open, and once that's measured, a model that fits no longer refuses the question. The named build has just those flags of the question whose own costs are open, or that are in an interaction whose cost is open.
+- A size is refused only if two such assignments disagree on it. They also leave the named build open, and once that's measured, a model that fits no longer refuses the question. That holds whatever usual flags you give. With none, the named build has just those flags of the question whose own costs are open, or that are in an interaction whose cost is open.
+- Valid usual flags never change a size, or whether you're refused. The named build has no flag that you neither asked about nor gave as usual. It's the build that's named without them, plus all of them, whenever that would settle the question. Otherwise it gains just those whose own costs are known and that are in no interaction whose cost is open.
 - A flag set that was measured gets its measured size from any model that's fitted.
 - Declaring more interactions never causes a conflict. A size that was given stays the same, or becomes a refusal.
 - `find_suspects` always ends and never panics. It lists a pair exactly when the builds conflict and declaring that pair as joint would end it. It lists nothing else, and the pairs are in order.
 - Each group of a conflict is made of builds that you gave, at most components plus interactions plus two. No costs fit the group, and some do if any one of its builds is left out.
 - If any flag sets were measured with different sizes, the conflict is one pair for each: its first measurement, and the first that differs. Otherwise there's one group. If a flag adds two different amounts where it switches the same interactions, it's four builds that show that. If none does, the group is a conflict among builds with as few flags as possible, or has fewer builds than such a conflict.
-- A flag outside the component count is rejected, and no other flag is. So is an interaction with fewer than two flags. Fitting and `find_suspects` report the first interaction that's invalid, or else the first build. They and `size_of` name its lowest unknown flag, if it has one. `Flags.of` doesn't know the count, so it rejects only a number outside 0 to 127.
+- A flag outside the component count is rejected, and no other flag is. So is an interaction with fewer than two flags. Fitting and `find_suspects` report the first interaction that's invalid, or else the first build. They and `size_of` name its lowest unknown flag, if it has one. `size_of` checks the flags that were asked about, and then the usual ones. `Flags.of` doesn't know the count, so it rejects only a number outside 0 to 127.
 - Asking for an interaction's cost is rejected exactly when it wasn't declared.
 
 ## Where the proofs stop
@@ -95,4 +121,4 @@ A cost assignment here has a base, a cost for each flag and one for each differe
 - That reordering interactions changes no cost, no refusal and no group of a conflict.
 - That fitting and finding suspects each take under 10 s with 128 components, 16 interactions and 1,000 dense builds (test/speed.sh).
 
-The tests compare the package with plain rank tests, for answers with up to six components and for conflicts and suspects with up to twelve. Up to six, they declare interactions too. With 128, they use hidden costs and planted conflicts.
+The tests compare the package with plain rank tests, for answers with up to six components and for conflicts and suspects with up to twelve. Up to six, they declare interactions and give usual flags too. With 128, they use hidden costs and planted conflicts.

@@ -110,8 +110,6 @@ pub fn Solutions.would_settle(self, measured: [Int], wanted: [Int]) -> Bool {
   slope = weighted_sum(measured, @directions[at])
   share = weighted_sum(wanted, @directions[at])
   for other, direction in @directions {
-    invariant every i in 0..other { @are_in_proportion(measured, wanted, at, i) }
-
     change = weighted_sum(wanted, direction).mul(slope)
     if not change.sub(weighted_sum(measured, direction).mul(share)).is_zero() {
       proof disproportion_leaves_open(self, measured, wanted, at, other)

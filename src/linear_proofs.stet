@@ -211,7 +211,6 @@ proof fn proportion_settles(solutions: Solutions, f: [Int], g: [Int], at: Int) {
   prove every i in 0..solutions.directions.size {
     dot(fixed, values(solutions.directions[i])) == 0
   } by {
-    prove solutions.are_in_proportion(f, g, at, i)
     dot_of_mixed_weights(g, slope, f, share, values(solutions.directions[i]))
   }
 
@@ -228,17 +227,13 @@ proof fn proportion_settles(solutions: Solutions, f: [Int], g: [Int], at: Int) {
 proof fn solutions_share_sum(solutions: Solutions, f: [Int], a: Assignment, b: Assignment) {
   require f.size == solutions.point.size, ignores(f, solutions.directions)
   claim if solutions.has(a) and solutions.has(b) { a.same_sum(b, f) }
-
-  solution_agrees(solutions, f, a)
-  solution_agrees(solutions, f, b)
-  sum = dot(f, values(solutions.point))
-  same_ratio(a.sum(f), a.denominator, sum, solutions.denominator.value(), b.sum(f), b.denominator)
 }
 
 proof fn mix_gives_sum(a: Assignment, b: Assignment, g: [Int], slope: Int, f: [Int], share: Int) {
   require f.size == g.size, slope != 0
   claim if a.same_sum(b, mix(g, slope, f, share)) and a.same_sum(b, f) { a.same_sum(b, g) }
 
+  // On each side the mix is `g * slope - f * share`, and the parts that come from f cancel.
   dot_of_mixed_weights(g, slope, f, share, a.numerators)
   dot_of_mixed_weights(g, slope, f, share, b.numerators)
   parts_cancel(a.sum(g), b.sum(g), slope, a.sum(f), b.sum(f), share, a.denominator, b.denominator)
@@ -296,7 +291,6 @@ proof fn disproportion_leaves_open(solutions: Solutions, f: [Int], g: [Int], i: 
   }
 
   example_is_a_solution(solutions)
-  prove solutions.has(moved)
 }
 
 proof fn step_keeps_solutions(

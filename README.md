@@ -98,14 +98,17 @@ With 16 interactions and 1,000 dense builds, fitting takes about 0.2 s, explaini
 ## What's proved
 A cost assignment here has a base, a cost for each flag and one for each different interaction, which may be any fractions, positive or negative. What's said of fitting holds for both `fit` and `fit_with`. The claims are in flagsize.stet and proved.stet.
 - Fitting always ends and never panics. It reports a conflict exactly when its input is valid and no cost assignment fits.
-- A reported size, or the reported cost of a flag or an interaction, is the one given by every cost assignment that fits all the measurements. A cost is open only if two of them disagree on it.
-- A size is refused only if two such assignments disagree on it. They also leave the named build open, and once that's measured, a model that fits no longer refuses the question. That holds whatever usual flags you give. With none, the named build has just those flags of the question whose own costs are open, or that are in an interaction whose cost is open.
-- Valid usual flags never change a size, or whether you're refused. The named build has no flag that you neither asked about nor gave as usual. It's the build that's named without them, plus all of them, whenever that would settle the question. Otherwise it gains just those whose own costs are known and that are in no interaction whose cost is open.
+- A reported size, or the reported cost of a flag or an interaction, is the one given by every cost assignment that fits all the measurements. A cost is open, or a size is refused, only if two of them disagree on it.
+- The build that a refusal names has a size that's still open, whatever usual flags you give. Once you add its measurement, your question is no longer refused, unless the builds then conflict.
+- With no usual flags, that build has just those flags of your question whose own costs are open, or that are in an interaction whose cost is open.
+- Your usual flags are all added to that build, if it would then still settle the question. Otherwise it gains just those whose own costs are known and that are in no interaction whose cost is open. It never has a flag that you neither asked about nor gave as usual.
+- Valid usual flags never change a size, or whether you're refused.
 - A flag set that was measured gets its measured size from any model that's fitted.
 - Declaring more interactions never causes a conflict. A size that was given stays the same, or becomes a refusal.
 - `find_suspects` always ends and never panics. It lists a pair exactly when the builds conflict and declaring that pair as joint would end it. It lists nothing else, and the pairs are in order.
 - Each group of a conflict is made of builds that you gave, at most components plus interactions plus two. No costs fit the group, and some do if any one of its builds is left out.
-- If any flag sets were measured with different sizes, the conflict is one pair for each: its first measurement, and the first that differs. Otherwise there's one group. If a flag adds two different amounts where it switches the same interactions, it's four builds that show that. If none does, the group is a conflict among builds with as few flags as possible, or has fewer builds than such a conflict.
+- If any flag sets were measured with different sizes, the conflict is one pair for each: its first measurement, and the first that differs. Otherwise there's one group.
+- That group has four builds if two pairs of builds differ by just the same flag and disagree on what it adds. The flag has to switch the same interactions in both pairs. With no such pairs, either the group's fullest build has as few flags as any conflict allows, or the group has fewer builds than one that does. Neither means that the group is small.
 - A flag outside the component count is rejected, and no other flag is. So is an interaction with fewer than two flags. Fitting and `find_suspects` report the first interaction that's invalid, or else the first build. They and `size_of` name its lowest unknown flag, if it has one. `size_of` checks the flags that were asked about, and then the usual ones. `Flags.of` doesn't know the count, so it rejects only a number outside 0 to 127.
 - Asking for an interaction's cost is rejected exactly when it wasn't declared.
 
@@ -116,7 +119,7 @@ A cost assignment here has a base, a cost for each flag and one for each differe
 ## What's only tested
 - That fractions are in lowest terms, that flag n is bit n of a mask, and the wording of messages.
 - That `Flags.count` is the number of flags in a set. The proofs about builds with fewer flags, and interactions with too few, use that count.
-- That a conflict is small when builds that are nearly alike show it, such as an edition with and without a bundle of flags. The proved limit alone allows 130 builds, and one more for each interaction.
+- That a conflict is small when builds that are nearly alike show it, such as an edition with and without a bundle of flags. This doesn't always hold: REVIEWS.md has a conflict of 129 builds where four such builds would do. The proved limit is 130 builds, and one more for each interaction.
 - That if there are several ways to show a flag with two costs, builds with few flags are preferred.
 - That reordering interactions changes no cost, no refusal and no group of a conflict.
 - That fitting and finding suspects each take under 10 s with 128 components, 16 interactions and 1,000 dense builds (test/speed.sh).

@@ -27,3 +27,36 @@ These are as NOTES.md or README.md describes, or aren't ruled out, but could hur
 - Conflicts and times for planned measurements: all pairs, all but two flags, editions by bundles, a history of small changes, and masks that differ only in their high bits.
 - Flag numbers at and beyond each limit, README.md's three examples and the demo.
 - A caller that passes and stores `size_of`, and bench/main.stet, before and after the ticket on usual flags. The answers were the same, and the times were alike in one run of each.
+
+## 2027-01-07, second review, at 8ac4eaa
+One minor bug, in speed. I found no wrong size, cost, refusal or suspect, and no panic. The code hasn't changed since the review above, so its bug is still open, and is the worse of the two.
+
+### Bug: a program that declares no interactions can take twice as long as before they were added
+There are 128 components. The base is 100,000 bytes, and flag n costs 1,000 + n. The same caller was built with the package at d3868dc, just before the ticket on interactions, and as it is now. Each time is the median of five runs, taken in turn.
+
+| Call | At d3868dc | Now |
+|-|-|-|
+| `fit` of all 65,536 sets of flags 0 to 15, in order of their masks | 0.59 s | 1.28 s |
+| `size_of` for each of those sets, on that model | 0.54 s | 1.26 s |
+| `fit` of 100,000 repeats of 32 builds: {}, and each of flags 0 to 30 alone | 0.78 s | 1.71 s |
+
+The first two rows are from `stet release`. That whole program ran 13.8 billion instructions before and runs 24.2 billion now, by callgrind, so it isn't noise.
+
+**The right answer** is about the earlier time. NOTES.md says that "a program that declares no interactions and gives no usual flags needs no change, and is as fast as before", and the ticket on interactions asked for that.
+
+**What the program did** was to give the same answers in twice the time, where builds have few flags and many costs are still open. It was as slow at e1a0bfc, before usual flags. Dense builds, which are all that bench/main.stet times, are within about a tenth of what they were. It costs only some 10 microseconds for each build or question, and the times under "Speed" in README.md aren't exceeded.
+
+### For the owner to decide
+README.md names the first two gaps, but they could hurt a user.
+- **Thousands of interactions take minutes and gigabytes, even with few builds.** {}, each flag alone and a build of flags 0 to 63 that's 700 bytes too small give 2,016 suspects in 0.3 s. Declaring them all, to see which sizes are safe whichever is real, made `fit_with` take 27 s. With all 128 flags in that last build and all 8,128 pairs declared, I stopped it after 400 s, at 4 GB. README.md's figures stop at 384 interactions, and don't mention memory.
+- **A lone suspect can still be the wrong interaction.** Let flags 0, 1 and 2 cost 100 each and share a library of 500. With {} at 1,000, each flag alone at 1,600 and {0, 1} at 1,700, the only suspect is {0, 1}. Declaring it as shared gives {0, 1, 2} as 2,300 bytes, where the real build is 1,800. That's right for what was declared, but README.md advises measuring more only "if there are several".
+- **A caller's claim about every `Model` may no longer be proved.** "The build to measure has no flag whose cost is known" is proved for any model at d3868dc, and isn't now, since it's false with an open interaction. The ticket forces that, but NOTES.md says that such a program "needs no change".
+
+### What I tried
+All of it was through a separate program that adds the package.
+- Suspects above 10 components, which the first review didn't compare: 600 random inputs of 11 to 128, against elimination modulo a large prime in Python. They had sparse, dense, bundled and nearly alike builds, up to 18 interactions, and one or two hidden ones. Every list agreed, of which 242 weren't empty, and declaring a suspect drawn from each ended its conflict. All 330 conflicts were real.
+- Shuffling and repeating the builds and interactions of those inputs, which changed no conflict or suspect. The 295 with no interactions got the same sizes, costs and conflicts as at d3868dc.
+- The unproved reducing of fractions: two Hadamard designs, three other patterned ones and one with 100 interactions, at 127 or 128 components. Their sizes were all 0, all 2^63 - 1, a mix of those, 0 or 1, random, or rounded to pages. Every cost and some 15,000 sizes matched Python's fractions, to the letter.
+- Times for suspects with all pairs measured, flags that are always on together, a late remeasurement, noisy repeats and different orders of the same builds. None took 4 s.
+- No components, no builds, and interactions of all 128 flags.
+- Five functions with claims, written for the package at d3868dc. Four are still proved, and the fifth is above.

@@ -1,0 +1,82 @@
+// Two editions that disagree on what a bundle of flags adds, among 128 components.
+import flagsize { Build, Conflict, Flags, Interaction, fit_with }
+import random
+import u128 { U128 }
+import ./helpers { answer, build, joint, span }
+
+// Flag n costs 1,000 + n, and flags 0 and 127 save 700 bytes together.
+fn measure(flags: Flags) -> Build {
+  saving = if flags.has(0) and flags.has(127) { 700 } else { 0 }
+  Build { flags, bytes: 100_000 + flags.list().sum(flag => 1000 + flag) - saving }
+}
+
+fn drawn_builds(edit rng: random.Rng, count: Size) -> List<Build> {
+  List.filled_by(count, _ => measure(Flags { mask: U128 { high: rng.next(), low: rng.next() } }))
+}
+
+fn shown(measured: [Build], declared: [Interaction] = []) -> List<Build> {
+  _ = fit_with(128, measured, declared) catch Conflict(conflict) {
+    expect conflict.groups.size == 1
+    return conflict.groups[0]
+  }
+
+  []
+}
+
+test "editions that are unlike each other are shown in four, in either order" {
+  set_time_limit(120s)
+  four: List<Build> = [
+    build(span(1, 60), 161_830),
+    build(span(1, 60) + span(125, 127), 165_208),
+    build(span(0, 99), 204_950),
+    build(span(0, 99) + span(125, 127), 207_628),
+  ]
+
+  chain = List.filled_by(127, flag => measure(Flags.of([flag, flag + 1])))
+  measured = chain + [measure(Flags {}), measure(Flags.of([0]))] + four
+
+  // The bundle switches this interaction in both editions.
+  declared: List<Interaction> = each([], [joint([126, 127])])
+  expect shown(measured, declared) == four
+  expect shown(measured.reversed(), declared) == four
+}
+
+fn each_flag_alone() -> List<Build> { List.filled_by(128, flag => measure(Flags.of([flag]))) }
+
+fn halves() -> List<Build> {
+  [
+    build([], 100_000),
+    build(span(88, 127), 144_300),
+    build(span(0, 87), 191_828),
+    build(span(0, 127), 235_428),
+  ]
+}
+
+test "a large bundle is shown in four" {
+  expect Set.of(shown(each_flag_alone() + halves())) == Set.of(halves())
+}
+
+test "a flag with two costs is shown ahead of a bundle with two" {
+  both = build([0, 127], 101_427)
+  expect shown(each_flag_alone() + halves() + [both])
+    == [build([], 100_000), build([0], 101_000), build([127], 101_127), both]
+}
+
+test "a bundle is no conflict if it switches an interaction in just one edition" {
+  model = fit_with(128, each_flag_alone() + halves(), [joint([0, 127])])
+  expect answer(model, [0, 127]) == "101,427 bytes"
+}
+
+test "thousands of other builds don't hide the four" {
+  set_time_limit(120s)
+  four = [
+    build(span(0, 61), 163_891),
+    build(span(0, 61) + span(123, 127), 168_816),
+    build(span(40, 101), 166_371),
+    build(span(40, 101) + span(123, 127), 171_996),
+  ]
+
+  var rng = random.new(3)
+  others = drawn_builds(edit rng, each(1000, 3000, 4996))
+  expect Set.of(shown(others + four)) == Set.of(four)
+}

@@ -79,6 +79,7 @@ pub fn fit(component_count: ComponentCount, measured: [Build]) -> Model
     conflict.is_real(component_count, measured)
       and conflict.has_every_remeasured_set(measured)
       and conflict.is_preferred(component_count, measured)
+      and conflict.shows_bundles_in_four(Product { component_count }, measured)
   }
 
   claim if succeeds {
@@ -121,6 +122,7 @@ pub fn fit_with(
     conflict.is_real_in(declared_product, measured)
       and conflict.has_every_remeasured_set(measured)
       and conflict.is_preferred_in(declared_product, measured)
+      and conflict.shows_bundles_in_four(declared_product, measured)
   }
 
   claim if succeeds {

@@ -13,7 +13,7 @@ import ./multiples {
   is_dependency, multiples_exist, only_one_term, sizes_add_up, sizes_under, solve_multiples,
 }
 import ./product { Product }
-import ./squares { adds_flag, is_square, one_build_fits, square_is_minimal }
+import ./squares { adds_flag, has_bundle_square, is_square, one_build_fits, square_is_minimal }
 
 // Measurements that no additive model explains. No costs fit all of the builds in any one group,
 // but some do if any one of its builds is left out.
@@ -37,6 +37,7 @@ pub fn explain(product: Product, measured: [Build]) -> Conflict {
   claim never panics except ["deep recursion"]
   claim result.is_real_in(product, measured) and result.has_every_remeasured_set(measured)
   claim result.is_preferred_in(product, measured)
+  claim result.shows_bundles_in_four(product, measured)
 
   pairs = remeasured_pairs(measured)
   if not pairs.is_empty() {
@@ -249,6 +250,16 @@ pub spec fn Conflict.is_preferred(
   measured: [Build],
 ) -> Bool {
   @is_preferred_in(Product { component_count }, measured)
+}
+
+// Whether there are just four builds if two editions disagree on what a bundle adds. That's
+// promised for up to 5,000 different flag sets, of which none has two sizes.
+pub spec fn Conflict.shows_bundles_in_four(self, product: Product, measured: [Build]) -> Bool {
+  if has_bundle_square(product, measured)
+      and not has_remeasured_set(measured)
+      and Set.of(measured.map(build => build.flags)).size <= 5000 {
+    @groups.size == 1 and @groups[0].size == 4
+  }
 }
 
 spec data Group { builds: List<Build> }

@@ -22,6 +22,36 @@ pub spec fn is_square(product: Product, group: [Build], flag: Int) -> Bool {
     and group[1].bytes - group[0].bytes != group[3].bytes - group[2].bytes
 }
 
+// Whether `on` is `off` with a bundle of one or more flags turned on.
+pub spec fn adds_bundle(off: Build, on: Build, bundle: Flags) -> Bool {
+  bundle != Flags {} and every flag in 0..128 {
+    if bundle.has(flag) {
+      on.flags.has(flag) and not off.flags.has(flag)
+    } else {
+      on.flags.has(flag) == off.flags.has(flag)
+    }
+  }
+}
+
+// Whether these are two editions, each without and then with this bundle, that disagree on what it
+// adds though it switches the same interactions in both.
+pub spec fn is_bundle_square(product: Product, group: [Build], bundle: Flags) -> Bool {
+  group.size == 4
+    and adds_bundle(group[0], group[1], bundle)
+    and adds_bundle(group[2], group[3], bundle)
+    and switches_alike(product, group[0], group[1], group[2], group[3])
+    and group[1].bytes - group[0].bytes != group[3].bytes - group[2].bytes
+}
+
+pub spec data BundleSquare { builds: List<Build>, bundle: Flags }
+
+pub spec fn has_bundle_square(product: Product, measured: [Build]) -> Bool {
+  any square: BundleSquare {
+    is_bundle_square(product, square.builds, square.bundle)
+      and every build in square.builds { measured.has(build) }
+  }
+}
+
 pub spec fn switches_alike(
   product: Product,
   off: Build,

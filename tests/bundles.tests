@@ -2,7 +2,7 @@
 import flagsize { Build, Conflict, Flags, Interaction, fit_with }
 import random
 import u128 { U128 }
-import ./helpers { answer, build, joint, span }
+import ./helpers { answer, build, joint, shared_by, span }
 
 // Flag n costs 1,000 + n, and flags 0 and 127 save 700 bytes together.
 fn measure(flags: Flags) -> Build {
@@ -79,4 +79,37 @@ test "thousands of other builds don't hide the four" {
   var rng = random.new(3)
   others = drawn_builds(edit rng, each(1000, 3000, 4996))
   expect Set.of(shown(others + four)) == Set.of(four)
+}
+
+// Returns a set in which each of these flags is on so many times in 128.
+fn drawn_from(edit rng: random.Rng, flags: [Int], chance: Int) -> List<Int> {
+  flags.filter(_ => rng.below(128) < chance)
+}
+
+// The bundle has flag 127, and just one of the editions has flag 0. It switches both interactions
+// in both editions. The other builds are sparse, so that they can explain an edition flag by flag.
+test "any two editions and any bundle are shown in four, whatever the order and the repeats" {
+  set_time_limit(120s)
+  var rng = random.new(u64(each(0..16)))
+  (spread, chance) = (1 + rng.below(100), 1 + rng.below(127))
+  bundle = drawn_from(edit rng, span(3, 126), spread) + [1, 2, 127]
+  rest = span(3, 126).filter(flag => not bundle.has(flag))
+  editions = [drawn_from(edit rng, rest, chance), drawn_from(edit rng, rest, 64) + [0]]
+  others = List.filled_by(200, _ => drawn_from(edit rng, span(1, 127), 4))
+  sets = others + editions + editions.map(edition => edition + bundle)
+  var measured = sets.map(flags => measure(Flags.of(flags)))
+  declared = [joint([1, 2]), shared_by([1, 127])][..rng.below(3)]
+
+  four = shown(measured, declared)
+  expect four.size == 4 and shown(four, declared).size == 4
+
+  measured.extend(copy measured[100..])
+  rng.shuffle(edit measured)
+  expect shown(measured, declared.reversed()) == four
+}
+
+test "the limit of 5,000 is on different flag sets, however often they were measured" {
+  set_time_limit(120s)
+  measured = List.filled(50, each_flag_alone()).flat_map(builds => builds) + halves()
+  expect Set.of(shown(measured)) == Set.of(halves())
 }

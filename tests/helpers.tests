@@ -3,7 +3,9 @@ import flagsize { Build, ByteCount, Flags, Interaction, Model }
 pub fn build(flags: [Int], bytes: ByteCount) -> Build { Build { flags: Flags.of(flags), bytes } }
 
 // The flags from `first` to `last`, with both of those.
-pub fn span(first: Int, last: Int) -> List<Int> { List.filled_by(last - first + 1, at => first + at) }
+pub fn span(first: Int, last: Int) -> List<Int> {
+  List.filled_by(last - first + 1, at => first + at)
+}
 
 pub fn answer(model: Model, flags: [Int]) -> Text { "{model.size_of(Flags.of(flags))}" }
 

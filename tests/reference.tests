@@ -118,22 +118,29 @@ fn check_cost(declared: [Interaction], builds: [Build], column: Int, reported: F
 
 fn flag_count(build: Build) -> Int { row_of([], build.flags).sum() - 1 }
 
-// Whether two pairs of builds differ by just the same flag, which switches the same interactions in
-// both, and disagree on what it adds.
-fn has_flag_with_two_costs(declared: [Interaction], builds: [Build]) -> Bool {
+// Whether two pairs of builds differ by just the same bundle of at most so many flags, which
+// switches the same interactions in both, and disagree on what it adds.
+fn has_bundle_with_two_costs(declared: [Interaction], builds: [Build], most_flags: Int) -> Bool {
   var costs = Map<(u64, List<Interaction>), Int>()
   for on in builds {
     for off in builds {
-      bit = on.flags.mask.low ^ off.flags.mask.low
-      if bit.count_ones() != 1 or on.flags.mask.low & bit == 0 { continue }
+      bundle = on.flags.mask.low ^ off.flags.mask.low
+      if not (1 <= bundle.count_ones() <= most_flags) or off.flags.mask.low & bundle != 0 {
+        continue
+      }
+
       switched = declared.filter(other => counts(other, on.flags) and not counts(other, off.flags))
-      if costs.get_or_insert((bit, switched), on.bytes - off.bytes) != on.bytes - off.bytes {
+      if costs.get_or_insert((bundle, switched), on.bytes - off.bytes) != on.bytes - off.bytes {
         return true
       }
     }
   }
 
   false
+}
+
+fn has_flag_with_two_costs(declared: [Interaction], builds: [Build]) -> Bool {
+  has_bundle_with_two_costs(declared, builds, 1)
 }
 
 fn check_conflict(
@@ -160,7 +167,11 @@ fn check_conflict(
     expect conflict.groups.has([same[0], differing[0]])
   }
 
-  if remeasured.is_empty() { check_preference(declared, conflict.groups[0], builds) }
+  if not remeasured.is_empty() { return }
+  check_preference(declared, conflict.groups[0], builds)
+  if has_bundle_with_two_costs(declared, builds, component_count) {
+    expect conflict.groups[0].size == 4
+  }
 }
 
 // The size of the first conflict that turns up when builds are taken with the fewest flags first.
@@ -323,6 +334,29 @@ test "up to six components with interactions" (seed: u64) {
   var rng = random.new(seed)
   world = interacting_world(edit rng)
   check(world.declared, world.count, world.builds)
+}
+
+// Whether the editions disagree, and whether the bundle switches the same interactions in both, is
+// left to chance.
+test "editions with and without a bundle, among up to ten components" (seed: u64) {
+  var rng = random.new(seed)
+  count = 6 + rng.below(5)
+  how_many = rng.below(4)
+  declared = Set.of(some_interactions(edit rng, count, how_many)).keys()
+  all = nearly_additive(edit rng, declared, count, 1 << count)
+  bundle = 1 + rng.below((1 << count) - 1)
+  editions = List.filled_by(2, _ => rng.below(1 << count) & ~bundle)
+  planted = (editions + editions.map(edition => edition | bundle)).map(mask => flags_of(mask))
+  builds = all[..2 * count] + all.filter(build => planted.has(build.flags))
+
+  _ = fit_with(count, builds, declared) catch Conflict(conflict) {
+    check_conflict(declared, conflict, count, builds)
+    expect fit_with(count, builds.reversed(), declared.reversed()) fails Conflict(same)
+      and same == conflict
+    return
+  }
+
+  expect is_additive(declared, builds)
 }
 
 // Returns all that can be learned from fitting, with the interactions given in this order.

@@ -88,7 +88,7 @@ demo/main.stet settles a refusal, and then goes from a conflict to a size. `stet
 
 All but the last fail with `UnknownFlag` for a flag that's out of range, even a usual one. `fit_with` and `find_suspects` fail with `TooFewFlags` for an interaction that has fewer than two.
 
-A `Conflict` has `groups` of builds, and no costs fit any one group. It has a pair for each flag set that was measured with different sizes, or else one group in which every build is needed for the conflict. That group needn't be the smallest possible. It's a few builds when similar builds show the conflict, but otherwise it can have as many as components plus interactions plus two, even where four would do.
+A `Conflict` has `groups` of builds, and no costs fit any one group. It has a pair for each flag set that was measured with different sizes, or else one group in which every build is needed for the conflict. That group needn't be the smallest possible. It has four builds if two editions, each measured with and without the same bundle of flags, disagree on what the bundle adds. The bundle has to switch the same interactions in both, but it can be any size, and the editions needn't be alike. That holds for up to 5,000 different flag sets, however often each was measured. Beyond that, a bundle of several flags is only sure to be found among the 5,000 sets with the fewest flags. Any other conflict is often a few builds when similar builds show it, but can have as many as components plus interactions plus two, even where four would do.
 
 ## Speed
 With 128 components, fitting 129 dense builds takes about 0.1 s, and 100,000 take 0.4 s. Explaining a conflict among those takes about a second, and a question takes some microseconds. While many costs are still open, each build or question can take up to 0.1 ms, so 100,000 repeats of 32 builds take about 8 s. Usual flags whose costs are open can add about 0.1 ms to a refusal. bench/main.stet times these.
@@ -109,6 +109,7 @@ A cost assignment here has a base, a cost for each flag and one for each differe
 - Each group of a conflict is made of builds that you gave, at most components plus interactions plus two. No costs fit the group, and some do if any one of its builds is left out.
 - If any flag sets were measured with different sizes, the conflict is one pair for each: its first measurement, and the first that differs. Otherwise there's one group.
 - That group has four builds if two pairs of builds differ by just the same flag and disagree on what it adds. The flag has to switch the same interactions in both pairs. With no such pairs, either the group's fullest build has as few flags as any conflict allows, or the group has fewer builds than one that does. Neither means that the group is small.
+- With up to 5,000 different flag sets, none measured with two sizes, the group has four builds if two editions disagree on what the same bundle adds, and it switches the same interactions in both.
 - A flag outside the component count is rejected, and no other flag is. So is an interaction with fewer than two flags. Fitting and `find_suspects` report the first interaction that's invalid, or else the first build. They and `size_of` name its lowest unknown flag, if it has one. `size_of` checks the flags that were asked about, and then the usual ones. `Flags.of` doesn't know the count, so it rejects only a number outside 0 to 127.
 - Asking for an interaction's cost is rejected exactly when it wasn't declared.
 
@@ -119,9 +120,9 @@ A cost assignment here has a base, a cost for each flag and one for each differe
 ## What's only tested
 - That fractions are in lowest terms, that flag n is bit n of a mask, and the wording of messages.
 - That `Flags.count` is the number of flags in a set. The proofs about builds with fewer flags, and interactions with too few, use that count.
-- That a conflict is small when builds that are nearly alike show it, such as an edition with and without a bundle of flags. This doesn't always hold: REVIEWS.md has a conflict of 129 builds where four such builds would do. The proved limit is 130 builds, and one more for each interaction.
+- That other conflicts are small when builds that are nearly alike show them, such as an edition with and without a bundle whose flags were each measured alone. This doesn't always hold. The proved limit is 130 builds, and one more for each interaction.
 - That if there are several ways to show a flag with two costs, builds with few flags are preferred.
-- That reordering interactions changes no cost, no refusal and no group of a conflict.
+- That reordering interactions changes no cost, no refusal and no group of a conflict, and that reordering builds doesn't change which four are shown.
 - That fitting and finding suspects each take under 10 s with 128 components, 16 interactions and 1,000 dense builds (test/speed.sh).
 
 The tests compare the package with plain rank tests, for answers with up to six components and for conflicts and suspects with up to twelve. Up to six, they declare interactions and give usual flags too. With 128, they use hidden costs and planted conflicts.

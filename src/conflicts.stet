@@ -5,6 +5,7 @@ import ./builds {
   Build, Costs, fits, is_contradiction, is_first_conflict, is_minimal_conflict, nothing_fits,
   size_under, solve, something_fits,
 }
+import ./bundles
 import ./changes
 import ./flags { ComponentCount, Flags }
 import ./independence { is_open, mix_costs, singles_out }
@@ -14,6 +15,9 @@ import ./multiples {
 }
 import ./product { Product }
 import ./squares { adds_flag, has_bundle_square, is_square, one_build_fits, square_is_minimal }
+
+// How many different builds are searched for a bundle with two costs, which compares every pair.
+const max_compared = 5000
 
 // Measurements that no additive model explains. No costs fit all of the builds in any one group,
 // but some do if any one of its builds is left out.
@@ -49,27 +53,39 @@ pub fn explain(product: Product, measured: [Build]) -> Conflict {
   }
 
   // Builds with few flags go first, since they tend to explain each other in small groups.
-  simplest_first = measured.sorted_by(build => (build.flags.count(), build.flags.mask))
+  simplest_first = fewest_flags_first(measured)
   if flag_with_two_costs(product, simplest_first) is some(square) {
     prove every flag in 0..128 {
       if is_square(product, square, flag) { is_minimal_conflict(product, square) }
     } by {
-      square_is_minimal(product, square, flag)
+      squares.flag_is_a_bundle(product, square, flag)
+      some_have_one_size_each(measured, square)
+      square_is_minimal(product, square, square)
     }
 
     return Conflict { groups: [square] }
   }
 
-  group = first_dependency(product, simplest_first) else panic("the builds conflict")
+  var group = first_dependency(product, simplest_first) else panic("the builds conflict")
   proof simpler_builds_fit(product, measured, simplest_first, group)
 
   // That group may explain a large build flag by flag, where one similar build would do for most.
   alike = changes.likely_conflict(product, simplest_first)
   if first_dependency(product, alike) is some(smaller) and smaller.size < group.size {
-    return Conflict { groups: [smaller] }
+    group = smaller
+  }
+
+  // No group can have fewer than four builds, so one of that size stays.
+  proof conflict_has_four(product, measured, group)
+  if group.size > 4 and editions_that_disagree(product, simplest_first) is some(four) {
+    return Conflict { groups: [four] }
   }
 
   Conflict { groups: [group] }
+}
+
+fn fewest_flags_first(builds: [Build]) -> List<Build> {
+  builds.sorted_by(build => (build.flags.count(), build.flags.mask))
 }
 
 // For each flag set that has several sizes, returns its first build and the first that differs.
@@ -165,6 +181,29 @@ fn flag_with_two_costs(product: Product, measured: [Build]) -> List<Build>? {
   none
 }
 
+// Looks for two editions that disagree on what a bundle adds, however unlike each other they are.
+fn editions_that_disagree(product: Product, measured: [Build]) -> List<Build>? {
+  proved require not has_remeasured_set(measured)
+  proved require every build in measured { build.flags.is_within(product.component_count) }
+  claim if result is some(group) {
+    group.size == 4
+      and is_minimal_conflict(product, group)
+      and every build in group { measured.has(build) }
+  }
+
+  claim if result is none and has_at_most_sets(measured, max_compared) {
+    not has_bundle_square(product, measured)
+  }
+
+  distinct = Set.of(measured).keys()
+  proof one_build_for_each_set(measured, distinct, max_compared)
+  square = try bundles.bundle_with_two_costs(product, distinct.first_items(max_compared))
+  group = fewest_flags_first(square)
+  proof some_have_one_size_each(measured, group)
+  proof square_is_minimal(product, square, group)
+  group
+}
+
 // Returns the first build that contradicts those before it, after the ones that it depends on, or
 // none if the builds don't conflict.
 //
@@ -257,7 +296,7 @@ pub spec fn Conflict.is_preferred(
 pub spec fn Conflict.shows_bundles_in_four(self, product: Product, measured: [Build]) -> Bool {
   if has_bundle_square(product, measured)
       and not has_remeasured_set(measured)
-      and Set.of(measured.map(build => build.flags)).size <= 5000 {
+      and has_at_most_sets(measured, 5000) {
     @groups.size == 1 and @groups[0].size == 4
   }
 }
@@ -267,6 +306,15 @@ spec data Group { builds: List<Build> }
 // Whether there's no conflict among the builds that have fewer flags than the group's fullest.
 spec fn has_fewest_flags(product: Product, group: [Build], measured: [Build]) -> Bool {
   every build in group { something_fits(product, simpler_than(build, measured)) }
+}
+
+spec data FlagSets { sets: List<Flags> }
+
+// Whether the builds have no more than so many different flag sets.
+spec fn has_at_most_sets(measured: [Build], limit: Int) -> Bool {
+  any listed: FlagSets {
+    listed.sets.size <= limit and every build in measured { listed.sets.has(build.flags) }
+  }
 }
 
 spec fn has_remeasured_set(measured: [Build]) -> Bool {

@@ -192,3 +192,34 @@ proof fn simpler_builds_fit(product: Product, measured: [Build], sorted: [Build]
     }
   }
 }
+
+proof fn some_have_one_size_each(measured: [Build], group: [Build]) {
+  require not has_remeasured_set(measured), every build in group { measured.has(build) }
+  claim squares.have_one_size_each(group)
+}
+
+proof fn conflict_has_four(product: Product, measured: [Build], group: [Build]) {
+  require not has_remeasured_set(measured), every build in group { measured.has(build) }
+  require every build in measured { build.flags.is_within(product.component_count) }
+  require nothing_fits(product, group)
+  claim group.size >= 4
+
+  some_have_one_size_each(measured, group)
+  if group.size < 4 { squares.few_builds_fit(product, group) }
+}
+
+proof fn one_build_for_each_set(measured: [Build], distinct: [Build], limit: Int) {
+  require not has_remeasured_set(measured), every build in distinct { measured.has(build) }
+  require distinct.all_distinct(build => build)
+  claim if has_at_most_sets(measured, limit) { distinct.size <= limit }
+
+  some_have_one_size_each(measured, distinct)
+  prove distinct.all_distinct(build => build.flags)
+  prove every listed: FlagSets {
+    if every build in measured { listed.sets.has(build.flags) } {
+      distinct.size <= listed.sets.size
+    }
+  } by {
+    pigeonhole(distinct, build => build.flags, listed.sets)
+  }
+}

@@ -109,6 +109,13 @@ pub fn Flags.union(self, other: Flags) -> Flags {
   Flags { mask: @mask.bit_or(other.mask) }
 }
 
+// Returns the flags that are in just one of the two sets.
+internal fn Flags.differences(self, other: Flags) -> Flags {
+  claim every flag: Int { result.has(flag) == (@has(flag) != other.has(flag)) }
+
+  Flags { mask: @mask.bit_xor(other.mask) }
+}
+
 // Returns the enabled flags, lowest first.
 pub fn Flags.list(self) -> List<Int> {
   claim every flag: Int { result.has(flag) == @has(flag) }

@@ -1,4 +1,5 @@
-// Why a flag with two costs is a conflict with no build to spare. None of this is compiled.
+// Why a flag or a bundle with two costs is a conflict with no build to spare. None of this is
+// compiled.
 import ./builds {
   Build, Costs, cost_below, fits, is_minimal_conflict, nothing_fits, size_under, something_fits,
 }
@@ -45,11 +46,12 @@ pub spec fn is_bundle_square(product: Product, group: [Build], bundle: Flags) ->
 
 pub spec data BundleSquare { builds: List<Build>, bundle: Flags }
 
+pub spec fn BundleSquare.is_among(self, product: Product, measured: [Build]) -> Bool {
+  is_bundle_square(product, @builds, @bundle) and every build in @builds { measured.has(build) }
+}
+
 pub spec fn has_bundle_square(product: Product, measured: [Build]) -> Bool {
-  any square: BundleSquare {
-    is_bundle_square(product, square.builds, square.bundle)
-      and every build in square.builds { measured.has(build) }
-  }
+  any square: BundleSquare { square.is_among(product, measured) }
 }
 
 pub spec fn switches_alike(
@@ -65,26 +67,55 @@ pub spec fn switches_alike(
   }
 }
 
-pub proof fn square_is_minimal(product: Product, group: [Build], flag: Int) {
-  require is_square(product, group, flag), group[1].flags != group[3].flags
-  require every build in group { build.flags.is_within(product.component_count) }
-  claim is_minimal_conflict(product, group)
-
-  prove every costs: Costs { not fits(costs, product, group) } by {
-    // Any costs give both pairs the same difference.
-    pairs_add_the_same(product, costs, group, flag, product.term_count())
+// Whether no flag set among these builds has two sizes.
+pub spec fn have_one_size_each(builds: [Build]) -> Bool {
+  every a in builds {
+    every b in builds { a.flags != b.flags or a.bytes == b.bytes }
   }
-
-  // Another flag tells the two pairs apart.
-  other = flags.differing_flag(group[1].flags, group[3].flags)
-  three_fit(product, group[2], group[3], group[1], flag, other, group.without(0))
-  three_fit(product, group[2], group[3], group[0], flag, other, group.without(1))
-  three_fit(product, group[0], group[1], group[3], flag, other, group.without(2))
-  three_fit(product, group[0], group[1], group[2], flag, other, group.without(3))
 }
 
-proof fn square_switches_alike(product: Product, group: [Build], flag: Int, term: Int) {
+pub proof fn flag_is_a_bundle(product: Product, group: [Build], flag: Int) {
   require is_square(product, group, flag)
+  claim any bundle: Flags { is_bundle_square(product, group, bundle) }
+
+  prove is_bundle_square(product, group, group[0].flags.differences(group[1].flags))
+}
+
+// `shown` is the builds of the square, in any order.
+pub proof fn square_is_minimal(product: Product, group: [Build], shown: [Build]) {
+  require any bundle: Flags { is_bundle_square(product, group, bundle) }
+  require shown.size == 4, every build in group { shown.has(build) }
+  require have_one_size_each(shown)
+  require every build in shown { build.flags.is_within(product.component_count) }
+  claim is_minimal_conflict(product, shown)
+
+  prove every bundle: Flags {
+    if is_bundle_square(product, group, bundle) {
+      nothing_fits(product, group) and product.term_count() >= 2
+    }
+  } by {
+    prove every costs: Costs { not fits(costs, product, group) } by {
+      // Any costs give both pairs the same difference.
+      pairs_add_the_same(product, costs, group, bundle, product.term_count())
+    }
+
+    // The bundle has a flag, and another tells the two pairs apart.
+    flags.same_flags_are_equal(group[1].flags, group[3].flags)
+    prove group[0].flags != group[2].flags
+    flag = flags.differing_flag(bundle, Flags {})
+    other = flags.differing_flag(group[0].flags, group[2].flags)
+    prove bundle.has(flag) and not bundle.has(other)
+    prove group[1].flags.has(flag) and flag < product.component_count
+    prove other < product.component_count
+  }
+
+  prove every spare in 0..4 { something_fits(product, shown.without(spare)) } by {
+    few_builds_fit(product, shown.without(spare))
+  }
+}
+
+proof fn square_switches_alike(product: Product, group: [Build], bundle: Flags, term: Int) {
+  require is_bundle_square(product, group, bundle)
   claim switch_of(product, term, group[0], group[1]) == switch_of(product, term, group[2], group[3])
 }
 
@@ -93,8 +124,14 @@ spec fn switch_of(product: Product, term: Int, off: Build, on: Build) -> Int {
   Int(product.is_on(term, on.flags)) - Int(product.is_on(term, off.flags))
 }
 
-proof fn pairs_add_the_same(product: Product, costs: Costs, group: [Build], flag: Int, end: Int) {
-  require is_square(product, group, flag)
+proof fn pairs_add_the_same(
+  product: Product,
+  costs: Costs,
+  group: [Build],
+  bundle: Flags,
+  end: Int,
+) {
+  require is_bundle_square(product, group, bundle)
   claim cost_below(product, costs, group[1].flags, end)
       - cost_below(product, costs, group[0].flags, end)
     == cost_below(product, costs, group[3].flags, end)
@@ -102,32 +139,33 @@ proof fn pairs_add_the_same(product: Product, costs: Costs, group: [Build], flag
   decreases end
 
   if end > 0 {
-    square_switches_alike(product, group, flag, end - 1)
-    pairs_add_the_same(product, costs, group, flag, end - 1)
+    square_switches_alike(product, group, bundle, end - 1)
+    pairs_add_the_same(product, costs, group, bundle, end - 1)
   }
 }
 
-proof fn three_fit(
-  product: Product,
-  off: Build,
-  on: Build,
-  third: Build,
-  flag: Int,
-  other: Int,
-  three: [Build],
-) {
-  require 0 <= flag < product.component_count, 0 <= other < product.component_count, other != flag
-  require adds_flag(off, on, flag), third.flags.has(other) != on.flags.has(other)
-  require every build in three { build == off or build == on or build == third }
-  claim something_fits(product, three)
+// So a conflict has at least four builds, unless a flag set has two sizes.
+pub proof fn few_builds_fit(product: Product, few: [Build]) {
+  require few.size <= 3, have_one_size_each(few)
+  require every build in few { build.flags.is_within(product.component_count) }
+  claim something_fits(product, few)
+  decreases few.size
 
-  one_build_fits(product, off)
-
-  // Each of the other two is left open by those before it, so it can have any size.
-  flag_leaves_open(product, [off], on.flags, flag)
-  open_build_fits(product, [off], on, [off, on])  // So the first two fit.
-  flag_leaves_open(product, [off, on], third.flags, other)
-  open_build_fits(product, [off, on], third, three)
+  if few.size == 0 {
+    one_build_fits(product, Build { flags: Flags {}, bytes: 0 })
+  } else if few.size == 1 {
+    one_build_fits(product, few[0])
+  } else if few[0].flags == few[1].flags {
+    few_builds_fit(product, few[1..])
+    builds.fewer_builds_fit(product, few[1..], few)
+  } else {
+    // One of those two differs from all of the others in this flag, so it can have any size.
+    flag = flags.differing_flag(few[0].flags, few[1].flags)
+    odd = if few.size == 3 and few[2].flags.has(flag) == few[0].flags.has(flag) { 1 } else { 0 }
+    few_builds_fit(product, few.without(odd))
+    flag_leaves_open(product, few.without(odd), few[odd].flags, flag)
+    open_build_fits(product, few.without(odd), few[odd], few)
+  }
 }
 
 pub proof fn one_build_fits(product: Product, build: Build) {

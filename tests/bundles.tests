@@ -62,6 +62,12 @@ test "a flag with two costs is shown ahead of a bundle with two" {
     == [build([], 100_000), build([0], 101_000), build([127], 101_127), both]
 }
 
+// None of these has all of another's flags, so they don't differ by a bundle.
+test "four builds with few flags are shown ahead of a bundle with two costs" {
+  four = [[1, 2], [0, 2], [1, 127], [0, 127]].map(flags => measure(Flags.of(flags)))
+  expect Set.of(shown(halves() + four)) == Set.of(four)
+}
+
 test "a bundle is no conflict if it switches an interaction in just one edition" {
   model = fit_with(128, each_flag_alone() + halves(), [joint([0, 127])])
   expect answer(model, [0, 127]) == "101,427 bytes"

@@ -347,7 +347,7 @@ test "editions with and without a bundle, among up to ten components" (seed: u64
   bundle = 1 + rng.below((1 << count) - 1)
   editions = List.filled_by(2, _ => rng.below(1 << count) & ~bundle)
   planted = (editions + editions.map(edition => edition | bundle)).map(mask => flags_of(mask))
-  builds = all[..2 * count] + all.filter(build => planted.has(build.flags))
+  builds = all[..count + rng.below(count)] + all.filter(build => planted.has(build.flags))
 
   _ = fit_with(count, builds, declared) catch Conflict(conflict) {
     check_conflict(declared, conflict, count, builds)

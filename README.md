@@ -93,6 +93,8 @@ A `Conflict` has `groups` of builds, and no costs fit any one group. It has a pa
 ## Speed
 With 128 components, fitting 129 dense builds takes about 0.1 s, and 100,000 take 0.4 s. Explaining a conflict among those takes about a second, and a question takes some microseconds. While many costs are still open, each build or question can take up to 0.1 ms, so 100,000 repeats of 32 builds take about 8 s. Usual flags whose costs are open can add about 0.1 ms to a refusal. bench/main.stet times these.
 
+Looking for a bundle with two costs takes longest when most of 5,000 sets have all of the flags of many others. Explaining a conflict then still takes about a second, or under two with 16 interactions. bench/bundles.stet times that.
+
 With 16 interactions and 1,000 dense builds, fitting takes about 0.2 s, explaining a conflict 1 s and finding suspects 1.5 s, or 3 s if thousands of pairs fit every build. bench/interactions.stet times these. Suspects among 100,000 dense builds take about 40 s. There's no limit on interactions, but hundreds are slow. With 128, those three jobs take about 1, 6 and 6 s, and with 384 they take 12 s, 2 minutes and 1.5 minutes.
 
 ## What's proved
@@ -123,6 +125,7 @@ A cost assignment here has a base, a cost for each flag and one for each differe
 - That other conflicts are small when builds that are nearly alike show them, such as an edition with and without a bundle whose flags were each measured alone. This doesn't always hold. The proved limit is 130 builds, and one more for each interaction.
 - That if there are several ways to show a flag with two costs, builds with few flags are preferred.
 - That reordering interactions changes no cost, no refusal and no group of a conflict, and that reordering builds doesn't change which four are shown.
-- That fitting and finding suspects each take under 10 s with 128 components, 16 interactions and 1,000 dense builds (test/speed.sh).
+- That fitting and finding suspects each take under 10 s with 128 components, 16 interactions and 1,000 dense builds (test/speed.sh), and that explaining a conflict among 5,000 sets that differ by millions of bundles does too (test/bundles.sh).
+- That beyond 5,000 flag sets, a bundle with two costs is still found among those with the fewest flags.
 
 The tests compare the package with plain rank tests, for answers with up to six components and for conflicts and suspects with up to twelve. Up to six, they declare interactions and give usual flags too. With 128, they use hidden costs and planted conflicts.

@@ -119,3 +119,14 @@ test "the limit of 5,000 is on different flag sets, however often they were meas
   measured = List.filled(50, each_flag_alone()).flat_map(builds => builds) + halves()
   expect Set.of(shown(measured)) == Set.of(halves())
 }
+
+// Most of the drawn sets have more flags than these four.
+test "beyond 5,000 flag sets, those with the fewest flags are still compared" {
+  set_time_limit(120s)
+  sets = [Flags {}, Flags.of(span(0, 29))].flat_map(edition => [
+    edition,
+    edition.union(Flags.of(span(98, 127))),
+  ])
+  var rng = random.new(4), four = sets.map(measure)
+  expect Set.of(shown(drawn_builds(edit rng, 6000) + four)) == Set.of(four)
+}

@@ -1,6 +1,7 @@
 // Times the package on 128 components.
-import flagsize { Build, Conflict, Flags, fit }
+import flagsize { Build, Conflict, Flags, Model, fit }
 import random
+import u128 { U128 }
 
 fn dense_builds(count: Size) -> List<Build> {
   var rng = random.new(1)
@@ -12,6 +13,11 @@ fn dense_builds(count: Size) -> List<Build> {
     for flag in flags.list() { bytes += costs[flag] }
     Build { flags, bytes }
   })
+}
+
+fn sparse_build(mask: Int) -> Build {
+  flags = Flags { mask: U128 { low: u64(mask) } }
+  Build { flags, bytes: 100_000 + flags.list().sum(flag => 1000 + flag) }
 }
 
 fn time(label: Str, work: fn() -> Text) {
@@ -31,6 +37,14 @@ fn fit_outcome(builds: [Build]) -> Text {
   "fitted"
 }
 
+fn ask_outcome(model: Model, builds: [Build]) -> Text {
+  answered = builds.count(build => {
+    (model.size_of(build.flags) catch _ { panic("every flag is below 128") }) is :size(_)
+  })
+
+  "{answered} answered"
+}
+
 fn main() {
   var builds = dense_builds(100_000)
   for count in [129, builds.size] { time("{count} builds", () => fit_outcome(builds[..count])) }
@@ -41,14 +55,16 @@ fn main() {
 
   for count in [64, 129] {
     model = fit(128, builds[..count])
-    time("10000 questions of {count} builds", () => {
-      answered = builds[..10_000].count(build => {
-        (model.size_of(build.flags) catch _ { panic("every flag is below 128") }) is :size(_)
-      })
-
-      "{answered} answered"
-    })
+    time("10000 questions of {count} builds", () => ask_outcome(model, builds[..10_000]))
   }
+
+  // These have few flags each, and leave most costs open.
+  subsets = List.filled_by(1 << 16, sparse_build)
+  time("all sets of 16 flags", () => fit_outcome(subsets))
+  of_subsets = fit(128, subsets)
+  time("a question about each of those", () => ask_outcome(of_subsets, subsets))
+  singles = List.filled_by(100_000, at => sparse_build((1 << (at % 32)) >> 1))
+  time("{singles.size} repeats of the base and 31 flags alone", () => fit_outcome(singles))
 
   // Usual flags take longest when their costs are open but their total is known.
   usual = builds[0].flags

@@ -3,6 +3,7 @@
 // So that the machine's speed doesn't matter, each plan is compared with the same builds when every
 // cost is known. It exits with 1 if an answer is wrong, or if the open costs slow it too much.
 import flagsize { Build, Flags, fit }
+import random
 import u128 { U128 }
 
 // This is about what it was before interactions were added, which mustn't make the package slower.
@@ -39,7 +40,21 @@ fn is_quick(label: Str, sets: [Flags]) -> Bool {
   open < known * max_slowdown
 }
 
+// Returns sets of up to four groups of flags, out of 24 groups that are anywhere in the mask. A
+// group's flags are always on together, so if it has several then their own costs stay open.
+fn drawn_sets(edit rng: random.Rng, group_size: Int) -> List<Flags> {
+  var flags = List.filled_by(128, flag => flag)
+  rng.shuffle(edit flags)
+  groups = List.filled_by(24, at => Flags.of(flags[at * group_size..][..group_size]))
+  List.filled_by(30_000, _ => {
+    var set = Flags {}
+    for _ in 0..=rng.below(4) { set = set.union(groups[rng.below(groups.size)]) }
+    set
+  })
+}
+
 fn main() -> u8 {
+  var rng = random.new(1)
   plans = [
     (
       "all sets of 16 flags",
@@ -49,6 +64,9 @@ fn main() -> u8 {
       "repeats of 32 builds",
       List.filled_by(100_000, at => Flags { mask: U128 { low: u64((1 << (at % 32)) >> 1) } }),
     ),
+    ("drawn flags", drawn_sets(edit rng, 1)),
+    ("drawn pairs that go together", drawn_sets(edit rng, 2)),
+    ("drawn threes that go together", drawn_sets(edit rng, 3)),
   ]
 
   slow_count = plans.count(((label, sets)) => not is_quick(label, sets))

@@ -91,7 +91,7 @@ All but the last fail with `UnknownFlag` for a flag that's out of range, even a 
 A `Conflict` has `groups` of builds, and no costs fit any one group. It has a pair for each flag set that was measured with different sizes, or else one group in which every build is needed for the conflict. That group needn't be the smallest possible. It has four builds if two editions, each measured with and without the same bundle of flags, disagree on what the bundle adds. The bundle has to switch the same interactions in both, but it can be any size, and the editions needn't be alike. That holds for up to 5,000 different flag sets, however often each was measured. Beyond that, a bundle of several flags is only sure to be found among the 5,000 sets with the fewest flags. Any other conflict is often a few builds when similar builds show it, but can have as many as components plus interactions plus two, even where four would do.
 
 ## Speed
-With 128 components, fitting 129 dense builds takes about 0.1 s, and 100,000 take 0.4 s. Explaining a conflict among those takes about a second, and a question takes some microseconds. While many costs are still open, each build or question can take up to 0.1 ms, so 100,000 repeats of 32 builds take about 8 s. Usual flags whose costs are open can add about 0.1 ms to a refusal. bench/main.stet times these.
+With 128 components, fitting 129 dense builds takes about 0.1 s, and 100,000 take 0.4 s. Explaining a conflict among those takes about a second, and a question takes some microseconds. While many costs are still open, each build or question can take up to 0.1 ms, so 100,000 repeats of 32 dense builds take about 8 s. Builds with few flags are much quicker: all 65,536 sets of 16 flags take about 0.2 s to fit, and as long again to ask about. Usual flags whose costs are open can add about 0.1 ms to a refusal. bench/main.stet times these.
 
 Looking for a bundle with two costs takes longest when most of 5,000 sets have all of the flags of many others. Explaining a conflict then still takes about a second, or under two with 16 interactions. bench/bundles.stet times that.
 
@@ -126,6 +126,7 @@ A cost assignment here has a base, a cost for each flag and one for each differe
 - That if there are several ways to show a flag with two costs, builds with few flags are preferred.
 - That reordering interactions changes no cost, no refusal and no group of a conflict, and that reordering builds doesn't change which four are shown.
 - That fitting and finding suspects each take under 10 s with 128 components, 16 interactions and 1,000 dense builds (test/speed.sh), and that explaining a conflict among 5,000 sets that differ by millions of bundles does too (test/bundles.sh).
+- That builds with few flags stay quick while many costs are open (test/sparse.sh).
 - That beyond 5,000 flag sets, a bundle with two costs is still found among those with the fewest flags.
 
 The tests compare the package with plain rank tests, for answers with up to six components and for conflicts and suspects with up to twelve. Up to six, they declare interactions and give usual flags too. With 128, they use hidden costs and planted conflicts.

@@ -51,12 +51,13 @@ pub fn Solutions.value_of(self, weights: [Int]) -> Fraction? {
     @leaves_open(weights)
   }
 
-  if @find_pivot(weights) is some(at) {
+  used = nonzero_positions(weights)
+  if @find_pivot(weights, used) is some(at) {
     proof direction_changes_sum(self, weights, at)
     return none
   }
 
-  Fraction(weighted_sum(weights, @point), @denominator)
+  Fraction(sparse_sum(weights, used, @point), @denominator)
 }
 
 // Returns one unknown's value, or none if it differs between solutions.
@@ -105,7 +106,7 @@ pub fn Solutions.would_settle(self, measured: [Int], wanted: [Int]) -> Bool {
   require measured.size == @point.size, wanted.size == @point.size
   claim result == (@leaves_open(measured) and @settles(measured, wanted))
 
-  at = @find_pivot(measured) else return false
+  at = @find_pivot(measured, nonzero_positions(measured)) else return false
   proof direction_changes_sum(self, measured, at)
   slope = weighted_sum(measured, @directions[at])
   share = weighted_sum(wanted, @directions[at])
@@ -142,8 +143,9 @@ pub fn Solutions.add(edit self, weights: [Int], total: Int) -> Effect {
     }
   }
 
-  excess = weighted_sum(weights, @point).sub(@denominator.mul_int(total))
-  at = @find_pivot(weights) else {
+  used = nonzero_positions(weights)
+  excess = sparse_sum(weights, used, @point).sub(@denominator.mul_int(total))
+  at = @find_pivot(weights, used) else {
     prove every x: Assignment {
       if @has(x) { x.satisfies(weights, total) == (excess.value() == 0) }
     } by {
@@ -175,8 +177,8 @@ pub fn Solutions.add(edit self, weights: [Int], total: Int) -> Effect {
 }
 
 // Returns the position of a direction that changes the weighted sum, if any does.
-fn Solutions.find_pivot(self, weights: [Int]) -> Size? {
-  proved require weights.size == @point.size
+fn Solutions.find_pivot(self, weights: [Int], used: [Size]) -> Size? {
+  proved require weights.size == @point.size, covers(used, weights, weights.size)
   claim if result is some(at) {
     at < @directions.size and dot(weights, values(@directions[at])) != 0
   } else {
@@ -184,7 +186,7 @@ fn Solutions.find_pivot(self, weights: [Int]) -> Size? {
   }
 
   for at, direction in @directions {
-    if not weighted_sum(weights, direction).is_zero() { return at }
+    if not sparse_sum(weights, used, direction).is_zero() { return at }
   }
 
   none
@@ -245,6 +247,41 @@ fn weighted_sum(weights: [Int], vector: [Integer]) -> Integer {
   }
 
   sum
+}
+
+// The same sum, reading only the positions that the weights use. Every build and every question
+// takes a sum for each direction, and most builds have few of the flags.
+fn sparse_sum(weights: [Int], used: [Size], vector: [Integer]) -> Integer {
+  proved require weights.size == vector.size, covers(used, weights, weights.size)
+  claim result.value() == dot(weights, values(vector))
+
+  var sum = Integer.from_int(0)
+  for done, at in used {
+    invariant sum.value() == sum_at(used[..done], weights, values(vector))
+
+    if vector[at].is_zero() { continue }
+    sum = if weights[at] == 1 {
+      sum.add(vector[at])
+    } else {
+      sum.add(vector[at].mul_int(weights[at]))
+    }
+  }
+
+  sum
+}
+
+fn nonzero_positions(weights: [Int]) -> List<Size> {
+  claim covers(result, weights, weights.size)
+
+  var used = List<Size>()
+  used.reserve(weights.size)
+  for at, weight in weights {
+    invariant covers(used, weights, at)
+
+    if weight != 0 { used.push(at) }
+  }
+
+  used
 }
 
 fn unit_vector(size: Size, axis: Int) -> Vector {
@@ -321,6 +358,17 @@ pub spec fn Solutions.agrees_on(self, x: Assignment, weights: [Int]) -> Bool {
 
 // Weights of any size, where a quantifier over Ints would cover only 64 bits.
 pub spec data Form { weights: List<Int> }
+
+// Whether these positions give the whole of any sum with the weights before `end`.
+spec fn covers(used: [Size], weights: [Int], end: Int) -> Bool {
+  (every at in used { at < end }) and every form: Form {
+    sum_at(used, weights, form.weights) == dot_before(weights, form.weights, end)
+  }
+}
+
+spec fn sum_at(positions: [Size], a: [Int], b: [Int]) -> Int {
+  positions.sum(at => item(a, at) * item(b, at))
+}
 
 spec fn ignores(weights: [Int], directions: [Vector]) -> Bool {
   every i in 0..directions.size { dot(weights, values(directions[i])) == 0 }

@@ -1,5 +1,6 @@
 import flagsize { Build, Conflict, Flags, UnknownFlag, fit }
-import ./helpers { answer, build }
+import u128 { U128 }
+import ./helpers { answer, build, span }
 
 test "a size is the base plus each flag's cost, which may be negative" {
   model = fit(3, [build([], 1000), build([0], 1200), build([1], 1030), build([2], 900)])
@@ -80,4 +81,18 @@ test "the unknown flag that's named is the lowest, in the first build that has a
   expect fit(4, measured) fails UnknownFlag { flag: 9, component_count: 4 }
   expect fit(10, measured) fails UnknownFlag { flag: 70, component_count: 10 }
   expect fit(4, []).size_of(measured[1].flags) fails UnknownFlag { flag: 9, component_count: 4 }
+}
+
+fn sparse_build(mask: Int) -> Build {
+  flags = Flags { mask: U128 { low: u64(mask) } }
+  Build { flags, bytes: 100_000 + flags.list().sum(flag => 1000 + flag) }
+}
+
+test "many builds with few flags give their sizes while most costs are open" {
+  set_time_limit(120s)
+  subsets = List.filled_by(1 << 16, sparse_build)
+  expect answer(fit(128, subsets), span(0, 15)) == "116,120 bytes"
+
+  repeats = List.filled_by(100_000, at => sparse_build((1 << (at % 32)) >> 1))
+  expect answer(fit(128, repeats), [0, 30]) == "102,030 bytes"
 }

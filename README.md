@@ -73,6 +73,39 @@ An interaction has two or more flags and one cost of its own. A `shared` one cou
 
 A suspect would explain the builds that you have, which doesn't show that it's the cause. If there are several, measure builds that have one pair and not another.
 
+Even a lone suspect may be part of a larger interaction. Before you trust it, measure the pair by itself, and one of its flags with each other component that could be involved. Here all three components share a library, but the first five builds only show it for two.
+
+```stet
+import team/flagsize { Build, Conflict, Flags, Interaction, find_suspects, fit_with }
+
+fn main() {
+  var builds: List<Build> = [
+    Build { flags: Flags {}, bytes: 1000 },
+    Build { flags: Flags.of([0]), bytes: 1600 },
+    Build { flags: Flags.of([1]), bytes: 1600 },
+    Build { flags: Flags.of([2]), bytes: 1600 },
+    Build { flags: Flags.of([0, 1]), bytes: 1700 },
+  ]
+
+  (pair, all) = (Flags.of([0, 1]), Flags.of([0, 1, 2]))
+  Console.print("{find_suspects(3, builds)}")  // [{0, 1}]
+  guess = fit_with(3, builds, [Interaction.shared(pair)])
+  Console.print("{guess.size_of(all)}")  // 2,300 bytes, but that build is really 1,800
+
+  // Measure {0, 2} before trusting that. Now {}, {0}, {2} and {0, 2} conflict.
+  builds.push(Build { flags: Flags.of([0, 2]), bytes: 1700 })
+  _ = fit_with(3, builds, [Interaction.shared(pair)]) catch Conflict(conflict) {
+    Console.print("{conflict}")
+  }
+
+  // So declare one library for all three, in the pair's place.
+  library = Interaction.shared(all)
+  model = fit_with(3, builds, [library])
+  if model.cost_of_interaction(library) is some(cost) { Console.print("{cost}") }  // 500
+  Console.print("{model.size_of(all)}")  // 1,800 bytes
+}
+```
+
 demo/main.stet settles a refusal, and then goes from a conflict to a size. `stet build demo/main.stet -o tmp/demo && tmp/demo` runs it.
 
 ## Calls

@@ -1,4 +1,6 @@
-import flagsize { Build, Flags, Interaction, TooFewFlags, UnknownFlag, find_suspects, fit_with }
+import flagsize {
+  Build, Conflict, Flags, Interaction, TooFewFlags, UnknownFlag, find_suspects, fit_with,
+}
 import random
 import ./helpers { answer, build, joint, shared_by, singles }
 
@@ -29,6 +31,28 @@ test "more builds rule suspects out, and a set with two sizes rules them all out
   expect suspects_of(measured) == `[{0, 1}, {1, 2}]`
   measured.push(build([0, 2], 1231))
   expect suspects_of(measured) == "[]"
+}
+
+// README.md's example, in which all three components share a library.
+test "a lone suspect can be part of a larger interaction, which one more build shows" {
+  var measured: List<Build> = [
+    build([], 1000),
+    build([0], 1600),
+    build([1], 1600),
+    build([2], 1600),
+    build([0, 1], 1700),
+  ]
+  expect suspects_of(measured) == `[{0, 1}]`
+  expect answer(fit_with(3, measured, [shared_by([0, 1])]), [0, 1, 2]) == "2,300 bytes"
+
+  measured.push(build([0, 2], 1700))
+  expect fit_with(3, measured, [shared_by([0, 1])]) fails Conflict(conflict)
+    and conflict.groups
+      == [[build([], 1000), build([0], 1600), build([2], 1600), build([0, 2], 1700)]]
+
+  model = fit_with(3, measured, [shared_by([0, 1, 2])])
+  expect model.cost_of_interaction(shared_by([0, 1, 2]))?.to_int() == 500
+  expect answer(model, [0, 1, 2]) == "1,800 bytes"
 }
 
 test "a product with fewer than two components has no pairs" {

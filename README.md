@@ -128,7 +128,9 @@ With 128 components, fitting 129 dense builds takes about 0.1 s, and 100,000 tak
 
 Looking for a bundle with two costs takes longest when most of 5,000 sets have all of the flags of many others. Explaining a conflict then still takes about a second, or under two with 16 interactions. bench/bundles.stet times that.
 
-With 16 interactions and 1,000 dense builds, fitting takes about 0.2 s, explaining a conflict 1 s and finding suspects 1.5 s, or 3 s if thousands of pairs fit every build. bench/interactions.stet times these. Suspects among 100,000 dense builds take about 40 s. There's no limit on interactions, but hundreds are slow. With 128, those three jobs take about 1, 6 and 6 s, and with 384 they take 12 s, 2 minutes and 1.5 minutes.
+With 16 interactions and 1,000 dense builds, fitting takes about 0.2 s, explaining a conflict 1 s and finding suspects 1.5 s, or 3 s if thousands of pairs fit every build. bench/interactions.stet times these. There's no limit on interactions, but hundreds are slow. With 128, those three jobs take about 1, 6 and 6 s, and with 384 they take 12 s, 2 minutes and 1.5 minutes.
+
+Suspects among 100,000 dense builds take about 40 s, since the first few hundred builds rule out nearly every pair. It takes much longer if thousands of pairs still fit, because each of those is tested against every different build. For example, 100,000 builds that only use flags 0 to 63 rule out no pair that has a higher flag. With the base, each flag alone and one build of all 128, they leave 6,112 suspects, which took 126 s on one run and 153 s on another. That grows in step with the number of builds and of pairs that are left. slow/suspects.sh times it.
 
 ## What's proved
 A cost assignment here has a base, a cost for each flag and one for each different interaction, which may be any fractions, positive or negative. What's said of fitting holds for both `fit` and `fit_with`. The claims are in flagsize.stet and proved.stet.

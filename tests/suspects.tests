@@ -2,7 +2,7 @@ import flagsize {
   Build, Conflict, Flags, Interaction, TooFewFlags, UnknownFlag, find_suspects, fit_with,
 }
 import random
-import ./helpers { answer, build, joint, shared_by, singles }
+import ./helpers { answer, build, joint, shared_by, singles, span }
 
 fn suspects_of(measured: [Build], declared: [Interaction] = []) -> Text {
   "{find_suspects(3, measured, declared)}"
@@ -92,6 +92,18 @@ test "one pair is found among 128 components, and declaring it gives every size"
   model = fit_with(128, measured, [joint([3, 127])])
   expect model.cost_of_interaction(joint([3, 127]))?.to_int() == -700
   expect answer(model, all) == "5,135,428 bytes"
+}
+
+test "builds that lack the higher flags leave every pair that has one as a suspect" {
+  set_time_limit(120s)
+  var rng = random.new(8)
+  drawn = List.filled_by(1000, _ => Flags.of(span(0, 63).filter(_ => rng.below(2) == 0)))
+  sets = drawn + [Flags.of(span(0, 127))]
+  measured =
+    base_and_singles(real_size) + sets.map(flags => Build { flags, bytes: real_size(flags) })
+  expected =
+    span(0, 126).flat_map(low => span(max(64, low + 1), 127).map(high => Flags.of([low, high])))
+  expect expected.size == 6112 and find_suspects(128, measured) == expected
 }
 
 test "all 8,128 pairs are suspects if only the build with every flag is off" {

@@ -1,7 +1,7 @@
 # Notes
 
 ## Open questions about the spec
-- Which build should be named when my usual flags would keep it from settling my question? The ticket on usual flags says to put them all on, but rule 2 says that the build settles the question, and both can't always hold. With just {} measured, if I ask about {2} with usual flags {3}, measuring {2, 3} wouldn't give me the size of {2}. For now rule 2 wins, on just those inputs, as under "Other rules" below.
+None.
 
 ## Rules that must always hold
 1. A size or a cost that I'm given is the one under every cost assignment that fits all my measurements. A cost assignment has a base, a cost for each flag and one for each interaction that I declared.

@@ -59,7 +59,6 @@ pub fn explain(product: Product, measured: [Build]) -> Conflict {
       if is_square(product, square, flag) { is_minimal_conflict(product, square) }
     } by {
       squares.flag_is_a_bundle(product, square, flag)
-      some_have_one_size_each(measured, square)
       square_is_minimal(product, square, square)
     }
 

@@ -204,7 +204,6 @@ proof fn conflict_has_four(product: Product, measured: [Build], group: [Build]) 
   require nothing_fits(product, group)
   claim group.size >= 4
 
-  some_have_one_size_each(measured, group)
   if group.size < 4 { squares.few_builds_fit(product, group) }
 }
 
@@ -213,8 +212,6 @@ proof fn one_build_for_each_set(measured: [Build], distinct: [Build], limit: Int
   require distinct.all_distinct(build => build)
   claim if has_at_most_sets(measured, limit) { distinct.size <= limit }
 
-  some_have_one_size_each(measured, distinct)
-  prove distinct.all_distinct(build => build.flags)
   prove every listed: FlagSets {
     if every build in measured { listed.sets.has(build.flags) } {
       distinct.size <= listed.sets.size

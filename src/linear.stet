@@ -276,8 +276,6 @@ fn nonzero_positions(weights: [Int]) -> List<Size> {
   var used = List<Size>()
   used.reserve(weights.size)
   for at, weight in weights {
-    invariant covers(used, weights, at)
-
     if weight != 0 { used.push(at) }
   }
 

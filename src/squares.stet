@@ -101,7 +101,6 @@ pub proof fn square_is_minimal(product: Product, group: [Build], shown: [Build])
 
     // The bundle has a flag, and another tells the two pairs apart.
     flags.same_flags_are_equal(group[1].flags, group[3].flags)
-    prove group[0].flags != group[2].flags
     flag = flags.differing_flag(bundle, Flags {})
     other = flags.differing_flag(group[0].flags, group[2].flags)
     prove bundle.has(flag) and not bundle.has(other)
@@ -112,16 +111,6 @@ pub proof fn square_is_minimal(product: Product, group: [Build], shown: [Build])
   prove every spare in 0..4 { something_fits(product, shown.without(spare)) } by {
     few_builds_fit(product, shown.without(spare))
   }
-}
-
-proof fn square_switches_alike(product: Product, group: [Build], bundle: Flags, term: Int) {
-  require is_bundle_square(product, group, bundle)
-  claim switch_of(product, term, group[0], group[1]) == switch_of(product, term, group[2], group[3])
-}
-
-// 1 if going from `off` to `on` turns a term on, -1 if it turns it off, and otherwise 0.
-spec fn switch_of(product: Product, term: Int, off: Build, on: Build) -> Int {
-  Int(product.is_on(term, on.flags)) - Int(product.is_on(term, off.flags))
 }
 
 proof fn pairs_add_the_same(
@@ -138,10 +127,7 @@ proof fn pairs_add_the_same(
       - cost_below(product, costs, group[2].flags, end)
   decreases end
 
-  if end > 0 {
-    square_switches_alike(product, group, bundle, end - 1)
-    pairs_add_the_same(product, costs, group, bundle, end - 1)
-  }
+  if end > 0 { pairs_add_the_same(product, costs, group, bundle, end - 1) }
 }
 
 // So a conflict has at least four builds, unless a flag set has two sizes.
@@ -157,7 +143,6 @@ pub proof fn few_builds_fit(product: Product, few: [Build]) {
     one_build_fits(product, few[0])
   } else if few[0].flags == few[1].flags {
     few_builds_fit(product, few[1..])
-    builds.fewer_builds_fit(product, few[1..], few)
   } else {
     // One of those two differs from all of the others in this flag, so it can have any size.
     flag = flags.differing_flag(few[0].flags, few[1].flags)

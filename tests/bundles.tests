@@ -23,15 +23,18 @@ fn shown(measured: [Build], declared: [Interaction] = []) -> List<Build> {
   []
 }
 
-test "editions that are unlike each other are shown in four, in either order" {
-  set_time_limit(120s)
-  four: List<Build> = [
+fn unlike_editions() -> List<Build> {
+  [
     build(span(1, 60), 161_830),
     build(span(1, 60) + span(125, 127), 165_208),
     build(span(0, 99), 204_950),
     build(span(0, 99) + span(125, 127), 207_628),
   ]
+}
 
+test "editions that are unlike each other are shown in four, in either order" {
+  set_time_limit(120s)
+  four = unlike_editions()
   chain = List.filled_by(127, flag => measure(Flags.of([flag, flag + 1])))
   measured = chain + [measure(Flags {}), measure(Flags.of([0]))] + four
 
@@ -54,6 +57,26 @@ fn halves() -> List<Build> {
 
 test "a large bundle is shown in four" {
   expect Set.of(shown(each_flag_alone() + halves())) == Set.of(halves())
+}
+
+test "of two bundles with two costs, the same one is shown in either order" {
+  measured = each_flag_alone() + halves() + unlike_editions()
+  expect shown(measured) == unlike_editions()
+  expect shown(measured.reversed()) == unlike_editions()
+}
+
+// These four have more flags than any of the drawn sets.
+test "a flag with two costs is found among any number of flag sets" {
+  set_time_limit(120s)
+  four: List<Build> = [
+    build(span(1, 126), 234_001),
+    build(span(0, 126), 235_001),
+    build(span(1, 127), 235_128),
+    build(span(0, 127), 235_428),
+  ]
+
+  var rng = random.new(5)
+  expect shown(drawn_builds(edit rng, 6000) + four) == four
 }
 
 test "a flag with two costs is shown ahead of a bundle with two" {

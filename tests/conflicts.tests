@@ -14,6 +14,12 @@ test "every flag set that has two sizes is reported, ahead of any other conflict
       + `these builds conflict: {2} is 7 bytes, {2} is 1 byte`
 }
 
+test "flag sets with two sizes are listed in the order that they first differed" {
+  measured = [build([0], 10), build([1], 20), build([1], 21), build([0], 11)]
+  expect fit(2, measured) fails Conflict(conflict)
+    and conflict.groups == [[build([1], 20), build([1], 21)], [build([0], 10), build([0], 11)]]
+}
+
 test "a conflict leaves out the builds that have no part in it" {
   measured = [
     build([4], 5),

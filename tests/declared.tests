@@ -35,6 +35,16 @@ test "a size can be known while two interactions can't be told apart" {
   expect answer(model, [0, 1, 2]) == "1,380 bytes"
 }
 
+test "a flag's cost and an interaction's can be fractions of a byte" {
+  sets: List<List<Int>> = [[0, 1], [1, 2], [0, 2], [0, 1, 2]]
+  measured = [build([], 100)] + sets.map(flags => build(flags, 101))
+  model = fit_with(3, measured, [joint([0, 1, 2])])
+  expect model.cost_of(0) is some(cost) and "{cost}" == "1/2"
+  expect model.cost_of_interaction(joint([0, 1, 2])) is some(cost) and "{cost}" == "-1/2"
+  expect answer(model, [0, 1, 2]) == "101 bytes"
+  expect answer(model, [0]) == "201/2 bytes, which no build can be"
+}
+
 test "a flag stays in what to measure while its interaction's cost is open" {
   expect answer(fit_with(3, singles(), []), [0, 1, 2]) == "1,530 bytes"
 

@@ -1,4 +1,4 @@
-import flagsize { Build, Conflict, Flags, UnknownFlag, fit }
+import flagsize { Build, ByteCount, ComponentCount, Conflict, Flags, UnknownFlag, fit }
 import u128 { U128 }
 import ./helpers { answer, build, span }
 
@@ -81,6 +81,24 @@ test "the unknown flag that's named is the lowest, in the first build that has a
   expect fit(4, measured) fails UnknownFlag { flag: 9, component_count: 4 }
   expect fit(10, measured) fails UnknownFlag { flag: 70, component_count: 10 }
   expect fit(4, []).size_of(measured[1].flags) fails UnknownFlag { flag: 9, component_count: 4 }
+}
+
+test "the number that's named in a list of flags is the first bad one, and not the lowest" {
+  expect Flags.of([5, 200, -1, 128]) fails unknown
+    and "{unknown}" == "there's no flag 200 among 128 components"
+}
+
+test "a size and a component count are checked against their ranges" {
+  expect ByteCount.of(-1) is none
+  expect ByteCount.of(0) == 0 and ByteCount.of(Int.max_value()) == Int.max_value()
+  expect ComponentCount.of(-1) is none and ComponentCount.of(129) is none
+  expect ComponentCount.of(0) == 0 and ComponentCount.of(128) == 128
+}
+
+test "one byte and one component are singular" {
+  model = fit(1, [build([], 0), build([0], 1)])
+  expect answer(model, [0]) == "1 byte"
+  expect answer(model, [1]) fails unknown and "{unknown}" == "there's no flag 1 among 1 component"
 }
 
 fn sparse_build(mask: Int) -> Build {

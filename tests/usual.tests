@@ -97,6 +97,11 @@ test "a usual flag whose cost would hide the answer is left off, and the known o
   expect ask(fit(4, [build([0], 1200)]), [2], usual: [0]) == measure([2])
 }
 
+test "a usual flag that would hide the answer takes off those that are only known as a bundle" {
+  model = fit(4, [build([], 1000), build([0, 1], 1500)])
+  expect ask(model, [2], usual: [0, 1, 3]) == measure([2])
+}
+
 test "usual flags are left off if they'd switch on an interaction whose cost is open" {
   expect ask(fit_with(4, singles(), [joint([0, 3])]), [3], usual: [0, 2]) == measure([2, 3])
   expect ask(fit_with(4, singles(), [joint([0, 1])]), [3], usual: [0, 1, 2]) == measure([2, 3])

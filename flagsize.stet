@@ -300,9 +300,9 @@ fn Model.build_to_measure(self, enabled: Flags, usual: Flags) -> Flags {
   prove routine.union(usual) == routine
   if routine == safe { return safe }
 
-  (measured, wanted) = (@product.weights_of(routine), @product.weights_of(enabled))
-  proof sums_settle_sizes(self, routine, measured, enabled, wanted)
-  if @solutions.would_settle(measured, wanted) { routine } else { safe }
+  (learned, wanted) = (@product.weights_of(routine), @product.weights_of(enabled))
+  proof sums_settle_sizes(self, routine, learned, enabled, wanted)
+  if @solutions.would_settle(learned, wanted) { routine } else { safe }
 }
 
 // A flag whose costs are all known is on if it's usual, and any other is on if it's enabled. So the
@@ -363,18 +363,18 @@ fn Model.knows_all_costs(self, flag: Int) -> Bool {
 proof fn sums_settle_sizes(
   model: Model,
   missing: Flags,
-  measured: [Int],
+  learned: [Int],
   enabled: Flags,
   wanted: [Int],
 ) {
-  require are_weights_of(model.product, measured, missing)
+  require are_weights_of(model.product, learned, missing)
   require are_weights_of(model.product, wanted, enabled), model.leaves_open(enabled)
   claim model.settles(missing, enabled)
-    == (model.solutions.leaves_open(measured) and model.solutions.settles(measured, wanted))
+    == (model.solutions.leaves_open(learned) and model.solutions.settles(learned, wanted))
 
-  builds.weights_give_size(model.product, measured, missing)
+  builds.weights_give_size(model.product, learned, missing)
   builds.weights_give_size(model.product, wanted, enabled)
-  prove model.settles(missing, enabled) == model.solutions.settles(measured, wanted)
+  prove model.settles(missing, enabled) == model.solutions.settles(learned, wanted)
 }
 
 // The claims above are written in these terms, and in those at the end of src/builds.stet.

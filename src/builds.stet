@@ -13,8 +13,8 @@ pub Build is Shown {
   fn text(self) -> Text { "{@flags} is {@bytes.with_noun("byte", "bytes")}" }
 }
 
-// What came of solving some builds. A contradiction holds builds that are independent of each
-// other, followed by one whose size isn't what they determine.
+// What came of solving some builds. A contradiction holds its witnesses: builds that are
+// independent of each other, followed by one whose size isn't what they determine.
 pub type Outcome = solved(Solutions) | contradiction(List<Build>)
 
 // Finds all of the costs that fit the builds, or stops at the first build that leaves none.
@@ -24,10 +24,10 @@ pub fn solve(product: Product, builds: [Build]) -> Outcome {
     :solved(solutions) => solutions.unknown_count() == product.term_count() + 1
       and fits(solutions.example(), product, builds)
       and every costs: Costs { solutions.has(costs) == fits(costs, product, builds) }
-    :contradiction(suspects) => nothing_fits(product, builds)
-      and is_contradiction(product, suspects)
-      and (every build in suspects { builds.has(build) })
-      and any at in 0..builds.size { is_first_conflict(product, builds, at, suspects) }
+    :contradiction(witnesses) => nothing_fits(product, builds)
+      and is_contradiction(product, witnesses)
+      and (every build in witnesses { builds.has(build) })
+      and any at in 0..builds.size { is_first_conflict(product, builds, at, witnesses) }
   }
 
   var solutions = Solutions(product.term_count() + 1), independent = List<Build>()
@@ -97,11 +97,11 @@ pub spec fn is_minimal_conflict(product: Product, group: [Build]) -> Bool {
 }
 
 // Whether these are independent builds, followed by one whose size isn't what they determine.
-pub spec fn is_contradiction(product: Product, suspects: [Build]) -> Bool {
-  0 < suspects.size <= product.term_count() + 2
-    and are_independent(product, suspects[..suspects.size - 1])
-    and something_fits(product, suspects[..suspects.size - 1])
-    and nothing_fits(product, suspects)
+pub spec fn is_contradiction(product: Product, witnesses: [Build]) -> Bool {
+  0 < witnesses.size <= product.term_count() + 2
+    and are_independent(product, witnesses[..witnesses.size - 1])
+    and something_fits(product, witnesses[..witnesses.size - 1])
+    and nothing_fits(product, witnesses)
 }
 
 // Whether the builds before `at` have no conflict, and the group has none of those after it.

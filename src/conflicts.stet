@@ -218,21 +218,21 @@ fn first_dependency(product: Product, measured: [Build]) -> List<Build>? {
     something_fits(product, measured)
   }
 
-  :contradiction(suspects) = solve(product, measured) else return none
-  rows = suspects.map(build => product.weights_of(build.flags))
-  last = suspects.size - 1
-  proof multiples_exist(product, suspects, rows)
+  :contradiction(witnesses) = solve(product, measured) else return none
+  rows = witnesses.map(build => product.weights_of(build.flags))
+  last = witnesses.size - 1
+  proof multiples_exist(product, witnesses, rows)
   multiples = solve_multiples(rows[..last], rows[last])
-  proof sizes_add_up(multiples.example(), product, suspects, rows)
-  proof suspects_are_distinct(product, suspects)
+  proof sizes_add_up(multiples.example(), product, witnesses, rows)
+  proof witnesses_are_distinct(product, witnesses)
 
   var group = List<Build>()
   for at in 0..last {
-    if not multiples.is_zero_in_example(at) { group.push(suspects[at]) }
+    if not multiples.is_zero_in_example(at) { group.push(witnesses[at]) }
   }
 
-  proof needed_builds_conflict(product, suspects, multiples.example(), group)
-  group + [suspects[last]]
+  proof needed_builds_conflict(product, witnesses, multiples.example(), group)
+  group + [witnesses[last]]
 }
 
 // Whether there's a group, and each is a conflict among measured builds with none to spare.

@@ -1,14 +1,14 @@
 // Why each kind of group is a conflict with no build to spare. None of this is compiled.
 part of conflicts
 
-// Whether the group has just the suspects before `end` whose multiple isn't 0, once each.
-spec fn has_needed(group: [Build], suspects: [Build], multiples: [Int], end: Int) -> Bool {
-  0 <= end <= min(suspects.size, multiples.size)
+// Whether the group has just the witnesses before `end` whose multiple isn't 0, once each.
+spec fn has_needed(group: [Build], witnesses: [Build], multiples: [Int], end: Int) -> Bool {
+  0 <= end <= min(witnesses.size, multiples.size)
     and group.size <= end
     and are_distinct(group)
-    and (every at in 0..end { multiples[at] == 0 or group.has(suspects[at]) })
+    and (every at in 0..end { multiples[at] == 0 or group.has(witnesses[at]) })
     and every build in group {
-      any at in 0..end { multiples[at] != 0 and suspects[at] == build }
+      any at in 0..end { multiples[at] != 0 and witnesses[at] == build }
     }
 }
 
@@ -18,52 +18,52 @@ spec fn are_distinct(builds: [Build]) -> Bool {
   }
 }
 
-proof fn suspects_are_distinct(product: Product, suspects: [Build]) {
-  require is_contradiction(product, suspects)
-  claim are_distinct(suspects)
+proof fn witnesses_are_distinct(product: Product, witnesses: [Build]) {
+  require is_contradiction(product, witnesses)
+  claim are_distinct(witnesses)
 }
 
 proof fn needed_builds_conflict(
   product: Product,
-  suspects: [Build],
+  witnesses: [Build],
   multiples: Assignment,
   needed: [Build],
 ) {
-  require is_contradiction(product, suspects)
-  require is_dependency(multiples, product, suspects)
+  require is_contradiction(product, witnesses)
+  require is_dependency(multiples, product, witnesses)
 
-  spec last = suspects.size - 1
-  spec group = needed + [suspects[last]]
+  spec last = witnesses.size - 1
+  spec group = needed + [witnesses[last]]
 
-  require has_needed(needed, suspects, multiples.numerators, last)
+  require has_needed(needed, witnesses, multiples.numerators, last)
 
   claim is_minimal_conflict(product, group)
 
   prove every a: Costs {
     every b: Costs {
-      not (fits(a, product, group) and fits(b, product, suspects[..last]))
+      not (fits(a, product, group) and fits(b, product, witnesses[..last]))
     }
   } by {
-    if fits(a, product, group) and fits(b, product, suspects[..last]) {
+    if fits(a, product, group) and fits(b, product, witnesses[..last]) {
       // They agree on each needed build, so they'd agree on the last.
       difference = mix_costs(product, a, b.denominator, b, a.denominator, 1)
       prove every at in 0..last {
-        multiples.numerators[at] == 0 or size_under(product, difference, suspects[at].flags) == 0
+        multiples.numerators[at] == 0 or size_under(product, difference, witnesses[at].flags) == 0
       } by {
         if multiples.numerators[at] != 0 {
-          prove group.has(suspects[at]) and suspects[..last][at] == suspects[at]
+          prove group.has(witnesses[at]) and witnesses[..last][at] == witnesses[at]
         }
       }
 
       only_one_term(
         multiples.numerators,
-        sizes_under(product, difference, suspects[..last]),
+        sizes_under(product, difference, witnesses[..last]),
         -1,
         last,
       )
-      prove size_under(product, difference, suspects[last].flags) == 0
-      prove size_under(product, b, suspects[last].flags) == suspects[last].bytes * b.denominator
-      prove fits(b, product, suspects)
+      prove size_under(product, difference, witnesses[last].flags) == 0
+      prove size_under(product, b, witnesses[last].flags) == witnesses[last].bytes * b.denominator
+      prove fits(b, product, witnesses)
     }
   }
 
@@ -71,11 +71,11 @@ proof fn needed_builds_conflict(
     // Without the last build, the rest are some of the independent ones, and those fit.
     if spare < needed.size {
       prove every at in 0..last {
-        if multiples.numerators[at] != 0 and suspects[at] == needed[spare] {
+        if multiples.numerators[at] != 0 and witnesses[at] == needed[spare] {
           something_fits(product, group.without(spare))
         }
       } by {
-        rest_fits(product, suspects, multiples, at, group.without(spare))
+        rest_fits(product, witnesses, multiples, at, group.without(spare))
       }
     }
   }
@@ -85,37 +85,37 @@ proof fn needed_builds_conflict(
 // the last is open.
 proof fn rest_fits(
   product: Product,
-  suspects: [Build],
+  witnesses: [Build],
   multiples: Assignment,
   at: Int,
   rest: [Build],
 ) {
-  require is_contradiction(product, suspects)
-  require is_dependency(multiples, product, suspects)
+  require is_contradiction(product, witnesses)
+  require is_dependency(multiples, product, witnesses)
 
-  spec last = suspects.size - 1
+  spec last = witnesses.size - 1
 
   require 0 <= at < last, multiples.numerators[at] != 0
 
-  spec others = suspects[..last].without(at)
+  spec others = witnesses[..last].without(at)
 
-  require every build in rest { build == suspects[last] or others.has(build) }
+  require every build in rest { build == witnesses[last] or others.has(build) }
 
   claim something_fits(product, rest)
 
   prove every shift: Costs {
-    if singles_out(shift, product, others, suspects[at].flags) {
-      singles_out(shift, product, others, suspects[last].flags)
+    if singles_out(shift, product, others, witnesses[at].flags) {
+      singles_out(shift, product, others, witnesses[last].flags)
     }
   } by {
-    only_one_term(multiples.numerators, sizes_under(product, shift, suspects[..last]), at, last)
+    only_one_term(multiples.numerators, sizes_under(product, shift, witnesses[..last]), at, last)
 
     // Without this step the proof takes a long search.
-    prove size_under(product, shift, suspects[last].flags) * multiples.denominator
-      == multiples.numerators[at] * size_under(product, shift, suspects[at].flags)
+    prove size_under(product, shift, witnesses[last].flags) * multiples.denominator
+      == multiples.numerators[at] * size_under(product, shift, witnesses[at].flags)
   }
 
-  independence.open_build_fits(product, others, suspects[last], rest)
+  independence.open_build_fits(product, others, witnesses[last], rest)
 }
 
 proof fn pair_is_minimal(product: Product, pair: [Build]) {

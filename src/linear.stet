@@ -100,25 +100,25 @@ pub fn Solutions.determines(self, unknown: Int) -> Bool {
   true
 }
 
-// Returns true if the sum that's `measured` is open, and learning it would leave just one value for
+// Returns true if the sum to be `learned` is open, and knowing it would leave just one value for
 // the sum that's `wanted`. It would if every direction changes the two in the same proportion.
-pub fn Solutions.would_settle(self, measured: [Int], wanted: [Int]) -> Bool {
-  require measured.size == @point.size, wanted.size == @point.size
-  claim result == (@leaves_open(measured) and @settles(measured, wanted))
+pub fn Solutions.would_settle(self, learned: [Int], wanted: [Int]) -> Bool {
+  require learned.size == @point.size, wanted.size == @point.size
+  claim result == (@leaves_open(learned) and @settles(learned, wanted))
 
-  at = @find_pivot(measured, nonzero_positions(measured)) else return false
-  proof direction_changes_sum(self, measured, at)
-  slope = weighted_sum(measured, @directions[at])
+  at = @find_pivot(learned, nonzero_positions(learned)) else return false
+  proof direction_changes_sum(self, learned, at)
+  slope = weighted_sum(learned, @directions[at])
   share = weighted_sum(wanted, @directions[at])
   for other, direction in @directions {
     change = weighted_sum(wanted, direction).mul(slope)
-    if not change.sub(weighted_sum(measured, direction).mul(share)).is_zero() {
-      proof disproportion_leaves_open(self, measured, wanted, at, other)
+    if not change.sub(weighted_sum(learned, direction).mul(share)).is_zero() {
+      proof disproportion_leaves_open(self, learned, wanted, at, other)
       return false
     }
   }
 
-  proof proportion_settles(self, measured, wanted, at)
+  proof proportion_settles(self, learned, wanted, at)
   true
 }
 
@@ -341,10 +341,10 @@ pub spec fn Solutions.leaves_open(self, weights: [Int]) -> Bool {
 }
 
 // Whether any two solutions that agree on one weighted sum also agree on the other.
-pub spec fn Solutions.settles(self, measured: [Int], wanted: [Int]) -> Bool {
+pub spec fn Solutions.settles(self, learned: [Int], wanted: [Int]) -> Bool {
   every a: Assignment {
     every b: Assignment {
-      if @has(a) and @has(b) and a.same_sum(b, measured) { a.same_sum(b, wanted) }
+      if @has(a) and @has(b) and a.same_sum(b, learned) { a.same_sum(b, wanted) }
     }
   }
 }

@@ -74,13 +74,13 @@ test "a sum would settle another just when adding it does" (
   one: [Weight; 4],
   other: [Weight; 4],
 ) {
-  (measured, wanted) = (one.map(weight => Int(weight)), other.map(weight => Int(weight)))
+  (learned, wanted) = (one.map(weight => Int(weight)), other.map(weight => Int(weight)))
   var solutions = Solutions(4)
   for row in rows {
     _ = solutions.add(row.map(weight => Int(weight)), 1)
     var after = copy solutions
-    is_settled = after.add(measured, 7) == :narrowed and after.value_of(wanted) is not none
-    expect solutions.would_settle(measured, wanted) == is_settled
+    is_settled = after.add(learned, 7) == :narrowed and after.value_of(wanted) is not none
+    expect solutions.would_settle(learned, wanted) == is_settled
   }
 }
 

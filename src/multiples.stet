@@ -185,24 +185,24 @@ pub spec fn are_rows_of(product: Product, rows: [Row], builds: [Build]) -> Bool 
     and every at in 0..rows.size { are_weights_of(product, rows[at], builds[at].flags) }
 }
 
-pub proof fn multiples_exist(product: Product, suspects: [Build], rows: [Row]) {
-  require is_contradiction(product, suspects), are_rows_of(product, rows, suspects)
+pub proof fn multiples_exist(product: Product, witnesses: [Build], rows: [Row]) {
+  require is_contradiction(product, witnesses), are_rows_of(product, rows, witnesses)
 
-  spec last = suspects.size - 1
+  spec last = witnesses.size - 1
   claim any multiples: Assignment {
     add_up(multiples, rows[..last], rows[last], product.term_count() + 1)
   }
 
-  if is_open(product, suspects[..last], suspects[last].flags) {
-    independence.open_build_fits(product, suspects[..last], suspects[last], suspects)
+  if is_open(product, witnesses[..last], witnesses[last].flags) {
+    independence.open_build_fits(product, witnesses[..last], witnesses[last], witnesses)
   }
 
   prove every x: Assignment { not separates(x, rows[..last], rows[last]) } by {
     if x.numerators.size == product.term_count() + 1 {
       prove every at in 0..rows.size {
-        x.sum(rows[at]) == size_under(product, x, suspects[at].flags)
+        x.sum(rows[at]) == size_under(product, x, witnesses[at].flags)
       } by {
-        builds.weights_give_size(product, rows[at], suspects[at].flags)
+        builds.weights_give_size(product, rows[at], witnesses[at].flags)
       }
     }
   }
@@ -210,12 +210,12 @@ pub proof fn multiples_exist(product: Product, suspects: [Build], rows: [Row]) {
   inseparable_rows_add_up(rows[..last], rows[last])
 }
 
-// Whether, under any costs, the last suspect's size is the sum of these multiples of the others'.
-pub spec fn is_dependency(multiples: Assignment, product: Product, suspects: [Build]) -> Bool {
-  suspects.size == multiples.numerators.size + 1 and every costs: Costs {
+// Whether, under any costs, the last witness's size is the sum of these multiples of the others'.
+pub spec fn is_dependency(multiples: Assignment, product: Product, witnesses: [Build]) -> Bool {
+  witnesses.size == multiples.numerators.size + 1 and every costs: Costs {
     if costs.numerators.size == product.term_count() + 1 {
-      dot(multiples.numerators, sizes_under(product, costs, suspects[..suspects.size - 1]))
-        == size_under(product, costs, suspects[suspects.size - 1].flags) * multiples.denominator
+      dot(multiples.numerators, sizes_under(product, costs, witnesses[..witnesses.size - 1]))
+        == size_under(product, costs, witnesses[witnesses.size - 1].flags) * multiples.denominator
     }
   }
 }
@@ -224,28 +224,33 @@ pub spec fn sizes_under(product: Product, costs: Costs, builds: [Build]) -> [Int
   builds.map(build => size_under(product, costs, build.flags))
 }
 
-pub proof fn sizes_add_up(multiples: Assignment, product: Product, suspects: [Build], rows: [Row]) {
-  spec last = suspects.size - 1
+pub proof fn sizes_add_up(
+  multiples: Assignment,
+  product: Product,
+  witnesses: [Build],
+  rows: [Row],
+) {
+  spec last = witnesses.size - 1
 
-  require last >= 0, are_rows_of(product, rows, suspects)
+  require last >= 0, are_rows_of(product, rows, witnesses)
   require add_up(multiples, rows[..last], rows[last], product.term_count() + 1)
 
-  claim is_dependency(multiples, product, suspects)
+  claim is_dependency(multiples, product, witnesses)
 
   prove every costs: Costs {
     if costs.numerators.size == product.term_count() + 1 {
-      dot(multiples.numerators, sizes_under(product, costs, suspects[..last]))
-        == size_under(product, costs, suspects[last].flags) * multiples.denominator
+      dot(multiples.numerators, sizes_under(product, costs, witnesses[..last]))
+        == size_under(product, costs, witnesses[last].flags) * multiples.denominator
     }
   } by {
     prove every at in 0..rows.size {
-      costs.sum(rows[at]) == size_under(product, costs, suspects[at].flags)
+      costs.sum(rows[at]) == size_under(product, costs, witnesses[at].flags)
     } by {
-      builds.weights_give_size(product, rows[at], suspects[at].flags)
+      builds.weights_give_size(product, rows[at], witnesses[at].flags)
     }
 
     sums_add_up(multiples, rows[..last], rows[last], costs.numerators, product.term_count() + 1)
     prove rows[..last].map(row => dot_before(row, costs.numerators, product.term_count() + 1))
-      == sizes_under(product, costs, suspects[..last])
+      == sizes_under(product, costs, witnesses[..last])
   }
 }

@@ -54,6 +54,11 @@ pub fn solve(product: Product, builds: [Build]) -> Outcome {
   :solved(solutions)
 }
 
+// Sorts by flag count and then by mask, so the order that the builds came in makes no difference.
+pub fn fewest_flags_first(builds: [Build]) -> List<Build> {
+  builds.sorted_by(build => (build.flags.count(), build.flags.mask))
+}
+
 // The spec's terms, which the claims are written in.
 
 // A cost assignment. Its numerators are the base cost and then each term's cost. So that they can
@@ -96,6 +101,11 @@ pub spec fn is_minimal_conflict(product: Product, group: [Build]) -> Bool {
     and every spare in 0..group.size { something_fits(product, group.without(spare)) }
 }
 
+// Whether the group is such a conflict, and is made of measured builds.
+pub spec fn is_conflict_among(product: Product, group: [Build], measured: [Build]) -> Bool {
+  is_minimal_conflict(product, group) and every build in group { measured.has(build) }
+}
+
 // Whether these are independent builds, followed by one whose size isn't what they determine.
 pub spec fn is_contradiction(product: Product, witnesses: [Build]) -> Bool {
   0 < witnesses.size <= product.term_count() + 2
@@ -109,6 +119,14 @@ pub spec fn is_first_conflict(product: Product, builds: [Build], at: Int, group:
   0 <= at < builds.size
     and something_fits(product, builds[..at])
     and every build in group { builds[..at + 1].has(build) }
+}
+
+pub spec fn is_remeasured(a: Build, b: Build) -> Bool { a.flags == b.flags and a.bytes != b.bytes }
+
+pub spec fn has_remeasured_set(measured: [Build]) -> Bool {
+  any a in measured {
+    any b in measured { is_remeasured(a, b) }
+  }
 }
 
 pub spec fn same_size(product: Product, a: Costs, b: Costs, flags: Flags) -> Bool {

@@ -2,19 +2,16 @@
 part conflicts_proofs
 
 import ./builds {
-  Build, Costs, fits, is_contradiction, is_first_conflict, is_minimal_conflict, nothing_fits,
-  size_under, solve, something_fits,
+  Build, fewest_flags_first, has_remeasured_set, is_conflict_among, is_minimal_conflict,
+  is_remeasured, nothing_fits,
 }
 import ./bundles
 import ./changes
+import ./dependencies { first_dependency, has_fewest_flags, simpler_builds_fit }
 import ./flags { ComponentCount, Flags }
-import ./independence { is_open, mix_costs, singles_out }
-import ./linear { Assignment }
-import ./multiples {
-  is_dependency, multiples_exist, only_one_term, sizes_add_up, sizes_under, solve_multiples,
-}
 import ./product { Product }
-import ./squares { adds_flag, has_bundle_square, is_square, one_build_fits, square_is_minimal }
+import ./remeasured { is_first_pair, is_remeasured_pair, remeasured_pairs }
+import ./squares { adds_flag, has_bundle_square, is_square, square_is_minimal }
 
 // How many different builds are searched for a bundle with two costs, which compares every pair.
 const max_compared = 5000
@@ -44,13 +41,7 @@ pub fn explain(product: Product, measured: [Build]) -> Conflict {
   claim result.shows_bundles_in_four(product, measured)
 
   pairs = remeasured_pairs(measured)
-  if not pairs.is_empty() {
-    prove every pair in pairs { is_minimal_conflict(product, pair) } by {
-      pair_is_minimal(product, pair)
-    }
-
-    return Conflict { groups: pairs }
-  }
+  if not pairs.is_empty() { return Conflict { groups: pairs } }
 
   // Builds with few flags go first, since they tend to explain each other in small groups.
   simplest_first = fewest_flags_first(measured)
@@ -81,51 +72,6 @@ pub fn explain(product: Product, measured: [Build]) -> Conflict {
   }
 
   Conflict { groups: [group] }
-}
-
-fn fewest_flags_first(builds: [Build]) -> List<Build> {
-  builds.sorted_by(build => (build.flags.count(), build.flags.mask))
-}
-
-// For each flag set that has several sizes, returns its first build and the first that differs.
-fn remeasured_pairs(measured: [Build]) -> List<List<Build>> {
-  claim every pair in result {
-    is_remeasured_pair(pair, measured) and is_first_pair(pair, measured)
-  }
-
-  claim result.all_distinct(pair => pair.first()?.flags)
-  claim every a in measured {
-    every b in measured {
-      if is_remeasured(a, b) {
-        any pair in result { pair.size == 2 and pair[0].flags == a.flags }
-      }
-    }
-  }
-
-  var firsts = Map<Flags, Build>(), pairs = Map<Flags, List<Build>>()
-  for at, build in measured {
-    invariant every flags, first in firsts { first.flags == flags and measured.has(first) }
-    invariant every flags, pair in pairs {
-      is_remeasured_pair(pair, measured) and pair[0].flags == flags
-    }
-
-    invariant every flags, first in firsts {
-      measured.first_where(other => other.flags == flags) == first
-    }
-
-    invariant every seen in measured[..at] { firsts.has(seen.flags) }
-    invariant every _, pair in pairs { is_first_pair(pair, measured) }
-    invariant every seen in measured[..at] {
-      pairs.has(seen.flags) or firsts.get(seen.flags) == seen
-    }
-
-    first = firsts.get_or_insert(build.flags, build)
-    if first.bytes != build.bytes and not pairs.has(build.flags) {
-      pairs[build.flags] = [first, build]
-    }
-  }
-
-  pairs.values()
 }
 
 // Turning on one flag, and whether that switches each interaction. It always adds the same costs.
@@ -203,43 +149,9 @@ fn editions_that_disagree(product: Product, measured: [Build]) -> List<Build>? {
   group
 }
 
-// Returns the first build that contradicts those before it, after the ones that it depends on, or
-// none if the builds don't conflict.
-//
-// Its flags are a sum of multiples of the independent builds' flags, in exactly one way. So the
-// builds whose multiple isn't 0 are all needed for the conflict, and no others are.
-fn first_dependency(product: Product, measured: [Build]) -> List<Build>? {
-  claim never panics except ["deep recursion"]
-  claim if result is some(group) {
-    is_minimal_conflict(product, group)
-      and (every build in group { measured.has(build) })
-      and any at in 0..measured.size { is_first_conflict(product, measured, at, group) }
-  } else {
-    something_fits(product, measured)
-  }
-
-  :contradiction(witnesses) = solve(product, measured) else return none
-  rows = witnesses.map(build => product.weights_of(build.flags))
-  last = witnesses.size - 1
-  proof multiples_exist(product, witnesses, rows)
-  multiples = solve_multiples(rows[..last], rows[last])
-  proof sizes_add_up(multiples.example(), product, witnesses, rows)
-  proof witnesses_are_distinct(product, witnesses)
-
-  var group = List<Build>()
-  for at in 0..last {
-    if not multiples.is_zero_in_example(at) { group.push(witnesses[at]) }
-  }
-
-  proof needed_builds_conflict(product, witnesses, multiples.example(), group)
-  group + [witnesses[last]]
-}
-
 // Whether there's a group, and each is a conflict among measured builds with none to spare.
 pub spec fn Conflict.is_real_in(self, product: Product, measured: [Build]) -> Bool {
-  @groups.size > 0 and every group in @groups {
-    is_minimal_conflict(product, group) and every build in group { measured.has(build) }
-  }
+  @groups.size > 0 and every group in @groups { is_conflict_among(product, group, measured) }
 }
 
 // Whether each flag set that was measured with two sizes has a group that's just such a pair.
@@ -270,8 +182,7 @@ pub spec fn Conflict.is_preferred_in(self, product: Product, measured: [Build]) 
     } else {
       has_fewest_flags(product, @groups[0], measured) or any larger: Group {
         larger.builds.size > @groups[0].size
-          and is_minimal_conflict(product, larger.builds)
-          and (every build in larger.builds { measured.has(build) })
+          and is_conflict_among(product, larger.builds, measured)
           and has_fewest_flags(product, larger.builds, measured)
       }
     }
@@ -302,11 +213,6 @@ pub spec fn Conflict.shows_bundles_in_four(self, product: Product, measured: [Bu
 
 spec data Group { builds: List<Build> }
 
-// Whether there's no conflict among the builds that have fewer flags than the group's fullest.
-spec fn has_fewest_flags(product: Product, group: [Build], measured: [Build]) -> Bool {
-  every build in group { something_fits(product, simpler_than(build, measured)) }
-}
-
 spec data FlagSets { sets: List<Flags> }
 
 // Whether the builds have no more than so many different flag sets.
@@ -316,19 +222,6 @@ spec fn has_at_most_sets(measured: [Build], limit: Int) -> Bool {
   }
 }
 
-spec fn has_remeasured_set(measured: [Build]) -> Bool {
-  any a in measured {
-    any b in measured { is_remeasured(a, b) }
-  }
-}
-
-// Whether these are a flag set's first measurement, and the first that differs from it.
-spec fn is_first_pair(pair: [Build], measured: [Build]) -> Bool {
-  pair.size == 2
-    and measured.first_where(build => build.flags == pair[0].flags) == pair[0]
-    and measured.first_where(build => is_remeasured(pair[0], build)) == pair[1]
-}
-
 spec data Square { builds: List<Build>, flag: Int }
 
 spec fn has_square(product: Product, measured: [Build]) -> Bool {
@@ -336,17 +229,4 @@ spec fn has_square(product: Product, measured: [Build]) -> Bool {
     is_square(product, square.builds, square.flag)
       and every build in square.builds { measured.has(build) }
   }
-}
-
-spec fn simpler_than(build: Build, measured: [Build]) -> [Build] {
-  measured.filter(other => other.flags.count() < build.flags.count())
-}
-
-spec fn is_remeasured(a: Build, b: Build) -> Bool { a.flags == b.flags and a.bytes != b.bytes }
-
-spec fn is_remeasured_pair(pair: [Build], measured: [Build]) -> Bool {
-  pair.size == 2
-    and is_remeasured(pair[0], pair[1])
-    and measured.has(pair[0])
-    and measured.has(pair[1])
 }

@@ -1,48 +1,66 @@
-// Finds two editions that disagree on what a bundle of flags adds.
+// Finds a square whose bundle has any number of flags. squares.stet says how this differs from the
+// search for one flag.
 //
 // Each pair of builds in which one has all of the other's flags gives a cost for the bundle between
 // them. There can be millions of those, so to save memory they're taken in batches. A pair's batch
 // is the difference of its masks, modulo a prime, which depends only on the bundle.
-import ./builds { Build }
+import ./builds { Build, fewest_flags_first, has_remeasured_set, is_conflict_among }
 import ./flags { Flags }
 import ./product { Product }
-import ./squares { BundleSquare, adds_bundle, has_bundle_square, is_bundle_square }
+import ./squares { FirstPairs, Pair, Square, adds_bundle, disagree, has_bundle_square, is_square }
+
+// How many different builds are searched, since the time goes with the square of their number.
+const max_compared = 5000
 
 // With a prime, even masks that follow a pattern are spread over the batches.
 const batch_count = 509
 
 type Remainder = Int where 0 <= it < batch_count
 
-// An edition, without and with a bundle.
-data Pair { off: Build, on: Build }
-
-// Turning on a bundle, and whether that switches each interaction. It always adds the same costs.
-data Step { bundle: Flags, switches: List<Bool> }
-
-// Returns the two editions, each without and then with the bundle. It takes time in proportion to
-// the square of the number of builds.
+// Returns two editions that disagree on what a bundle adds, however unlike each other they are.
+// Only the first `max_compared` different builds are searched.
 pub fn bundle_with_two_costs(product: Product, measured: [Build]) -> List<Build>? {
+  proved require not has_remeasured_set(measured)
+  proved require every build in measured { build.flags.is_within(product.component_count) }
+  claim if result is some(group) {
+    group.size == 4 and is_conflict_among(product, group, measured)
+  }
+
+  claim if result is none and has_at_most_sets(measured, max_compared) {
+    not has_bundle_square(product, measured)
+  }
+
+  distinct = Set.of(measured).keys()
+  proof one_build_for_each_set(measured, distinct, max_compared)
+  square = try first_square(product, distinct.first_items(max_compared))
+  group = fewest_flags_first(square)
+  proof squares.square_is_minimal(product, square, group)
+  group
+}
+
+// Returns the two editions, each without and then with the bundle.
+fn first_square(product: Product, measured: [Build]) -> List<Build>? {
   claim never panics
   claim if result is none { not has_bundle_square(product, measured) }
   claim if result is some(group) {
-    (any bundle: Flags { is_bundle_square(product, group, bundle) })
+    (any bundle: Flags { is_square(product, group, bundle) })
       and every build in group { measured.has(build) }
   }
 
   by_remainder = measured.group_by(build => remainder(build.flags))
   for batch in 0..batch_count {
-    invariant every square: BundleSquare {
+    invariant every square: Square {
       if square.is_among(product, measured) { remainder(square.bundle) >= batch }
     }
 
     pairs = pairs_in(batch, by_remainder)
     proof batch_is_whole(measured, by_remainder, batch, pairs)
     if disagreement(product, disputed(pairs)) is some((a, b)) {
-      prove is_bundle_square(product, [a.off, a.on, b.off, b.on], a.bundle())
+      prove is_square(product, [a.off, a.on, b.off, b.on], a.bundle())
       return [a.off, a.on, b.off, b.on]
     }
 
-    proof agreement_leaves_no_square(product, measured, batch, pairs)
+    proof batch_has_no_square(product, measured, batch, pairs)
   }
 
   none
@@ -124,45 +142,30 @@ fn disagreement(product: Product, pairs: [Pair]) -> (Pair, Pair)? {
     }
   }
 
-  var firsts = Map<Step, Pair>()
+  var firsts = FirstPairs()
   for at, pair in pairs {
-    invariant every step, first in firsts { pairs.has(first) and first.takes(product, step) }
-    invariant every seen in pairs[..at] {
-      firsts.get(Step {
-        bundle: seen.bundle(),
-        switches: product.switches(seen.off.flags, seen.on.flags),
-      }) is some(first) and first.cost() == seen.cost()
+    invariant firsts.are_by_step(product)
+    invariant every first: Pair {
+      if firsts.has(first) { pairs.has(first) }
     }
 
-    step = Step { bundle: pair.bundle(), switches: product.switches(pair.off.flags, pair.on.flags) }
-    first = firsts.get_or_insert(step, pair)
-    if first.cost() != pair.cost() { return (first, pair) }
+    invariant every seen in pairs[..at] { firsts.agree_with(product, seen) }
+
+    if firsts.add(product, pair) is some(first) { return (first, pair) }
   }
 
   none
 }
 
-// Returns true if `on` has all of the flags of `off`, and more.
-fn Pair.is_nested(self) -> Bool {
-  claim result == adds_bundle(@off, @on, @bundle())
-
-  @on.flags.union(@off.flags) == @on.flags and @on.flags != @off.flags
-}
-
-fn Pair.bundle(self) -> Flags { @off.flags.differences(@on.flags) }
-
-fn Pair.cost(self) -> Int { @on.bytes - @off.bytes }
-
 // The claims above are written in these terms.
 
-spec fn Pair.takes(self, product: Product, step: Step) -> Bool {
-  step.bundle == @bundle() and step.switches == product.switches(@off.flags, @on.flags)
-}
+spec data FlagSets { sets: List<Flags> }
 
-spec fn disagree(product: Product, a: Pair, b: Pair) -> Bool {
-  a.bundle() == b.bundle()
-    and product.switches(a.off.flags, a.on.flags) == product.switches(b.off.flags, b.on.flags)
-    and a.cost() != b.cost()
+// Whether the builds have no more than so many different flag sets.
+pub spec fn has_at_most_sets(measured: [Build], limit: Int) -> Bool {
+  any listed: FlagSets {
+    listed.sets.size <= limit and every build in measured { listed.sets.has(build.flags) }
+  }
 }
 
 spec fn is_grouped(build: Build, by_remainder: Map<Remainder, List<Build>>) -> Bool {
@@ -177,9 +180,29 @@ spec fn has_pairs(pairs: [Pair], editions: [Build], others: [Build]) -> Bool {
   }
 }
 
+spec fn is_in_batch(pair: Pair, batch: Int) -> Bool {
+  pair.is_nested() and remainder(pair.on.flags) == (remainder(pair.off.flags) + batch) % batch_count
+}
+
 spec fn has_batch(pairs: [Pair], batch: Int, measured: [Build]) -> Bool {
   every pair: Pair {
-    if measured.has(pair.off) and measured.has(pair.on) and pair.is_in(batch) { pairs.has(pair) }
+    if measured.has(pair.off) and measured.has(pair.on) and is_in_batch(pair, batch) {
+      pairs.has(pair)
+    }
+  }
+}
+
+proof fn one_build_for_each_set(measured: [Build], distinct: [Build], limit: Int) {
+  require not has_remeasured_set(measured), every build in distinct { measured.has(build) }
+  require distinct.all_distinct(build => build)
+  claim if has_at_most_sets(measured, limit) { distinct.size <= limit }
+
+  prove every listed: FlagSets {
+    if every build in measured { listed.sets.has(build.flags) } {
+      distinct.size <= listed.sets.size
+    }
+  } by {
+    pigeonhole(distinct, build => build.flags, listed.sets)
   }
 }
 
@@ -202,43 +225,24 @@ proof fn batch_is_whole(
   claim has_batch(pairs, batch, measured)
 }
 
-proof fn agreement_leaves_no_square(
-  product: Product,
-  measured: [Build],
-  batch: Int,
-  pairs: [Pair],
-) {
+proof fn batch_has_no_square(product: Product, measured: [Build], batch: Int, pairs: [Pair]) {
   require has_batch(pairs, batch, measured)
   require every a in pairs {
     every b in pairs { not disagree(product, a, b) }
   }
 
-  claim every square: BundleSquare {
+  claim every square: Square {
     if square.is_among(product, measured) { remainder(square.bundle) != batch }
   } by {
-    square_is_in_batch(product, square)
+    squares.pairs_of_square_disagree(product, square)
+    remainders_add_up(Pair { off: square.builds[0], on: square.builds[1] }, square.bundle)
+    remainders_add_up(Pair { off: square.builds[2], on: square.builds[3] }, square.bundle)
   }
-}
-
-proof fn square_is_in_batch(product: Product, square: BundleSquare) {
-  require is_bundle_square(product, square.builds, square.bundle)
-
-  spec a = Pair { off: square.builds[0], on: square.builds[1] }
-  spec b = Pair { off: square.builds[2], on: square.builds[3] }
-  claim disagree(product, a, b)
-  claim a.is_in(remainder(square.bundle)) and b.is_in(remainder(square.bundle))
-
-  remainders_add_up(a, square.bundle)
-  remainders_add_up(b, square.bundle)
-}
-
-spec fn Pair.is_in(self, batch: Int) -> Bool {
-  @is_nested() and remainder(@on.flags) == (remainder(@off.flags) + batch) % batch_count
 }
 
 proof fn remainders_add_up(pair: Pair, bundle: Flags) {
   require adds_bundle(pair.off, pair.on, bundle)
-  claim pair.bundle() == bundle and pair.is_in(remainder(bundle))
+  claim is_in_batch(pair, remainder(bundle))
 
   (off, on) = (pair.off.flags, pair.on.flags)
   flags.same_flags_are_equal(on, off.union(bundle))

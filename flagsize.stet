@@ -8,6 +8,7 @@ pub module
 
 import ./src/builds { fits, nothing_fits, same_size, size_under, solve }
 import ./src/conflicts
+import ./src/explain { explain }
 import ./src/flags
 import ./src/fraction
 import ./src/input
@@ -137,7 +138,7 @@ pub fn fit_with(
   product = Product(component_count, declared)
   match solve(product, measured) {
     :solved(solutions) => Model { component_count, product, solutions }
-    :contradiction(_) => fail conflicts.explain(product, measured)
+    :contradiction(_) => fail explain(product, measured)
   }
 }
 

@@ -2,7 +2,8 @@
 //
 // The terms that two builds share drop out of the difference between their sizes. So a conflict
 // among small changes takes only a few builds, however many flags those builds have.
-import ./builds { Build }
+import ./builds { Build, is_conflict_among }
+import ./dependencies { first_dependency }
 import ./linear { Solutions }
 import ./multiples { solve_multiples }
 import ./product { Product }
@@ -13,15 +14,17 @@ const reach = 1000
 
 data Change { from: Build, to: Build }
 
-// Returns the builds of the smallest changes that contradict each other, given a list in order of
-// flag count. It isn't proved that they conflict, so the caller has to check.
-pub fn likely_conflict(product: Product, measured: [Build]) -> List<Build> {
+// Returns a conflict among the smallest changes that contradict each other, if there are any. The
+// builds have to be in order of flag count for it to be small.
+pub fn conflict_among_changes(product: Product, measured: [Build]) -> List<Build>? {
   claim never panics except ["deep recursion"]
-  claim every build in result { measured.has(build) }
+  claim if result is some(group) { is_conflict_among(product, group, measured) }
 
   changes = first_contradiction(product, smallest_changes(measured))
   ends = Set.of(changes.map(change => change.from) + changes.map(change => change.to))
-  measured.filter(build => ends.has(build))
+
+  // Nothing is proved of the changes. This checks that their builds conflict, and drops any spare.
+  first_dependency(product, measured.filter(build => ends.has(build)))
 }
 
 // Returns the change to each build from the most similar one before it, smallest change first.

@@ -1,17 +1,10 @@
-// Explains why no costs fit some measurements, with as few builds as it can readily find.
-part conflicts_proofs
-
-import ./builds {
-  Build, fewest_flags_first, has_remeasured_set, is_conflict_among, is_minimal_conflict,
-  is_remeasured, nothing_fits,
-}
-import ./bundles { bundle_with_two_costs, has_at_most_sets }
-import ./changes
-import ./dependencies { first_dependency, has_fewest_flags, simpler_builds_fit }
-import ./flags { ComponentCount, Flags }
+// What a caller is told when no costs fit, and what's promised of it. explain.stet finds one.
+import ./builds { Build, has_remeasured_set, is_conflict_among, is_remeasured }
+import ./bundles { has_at_most_sets }
+import ./dependencies { has_fewest_flags }
+import ./flags { ComponentCount }
 import ./product { Product }
-import ./remeasured { is_first_pair, is_remeasured_pair, remeasured_pairs }
-import ./single_flags { flag_with_two_costs }
+import ./remeasured { is_first_pair, is_remeasured_pair }
 import ./squares { has_bundle_square, has_flag_square, is_flag_square }
 
 // Measurements that no additive model explains. No costs fit all of the builds in any one group,
@@ -29,41 +22,7 @@ pub Conflict is Shown {
 
 fn describe(group: [Build]) -> Text { group.map(build => "{build}").join(", ") }
 
-// Returns the conflict among builds that are known to have one.
-pub fn explain(product: Product, measured: [Build]) -> Conflict {
-  proved require nothing_fits(product, measured)
-  proved require every build in measured { build.flags.is_within(product.component_count) }
-  claim never panics except ["deep recursion"]
-  claim result.is_real_in(product, measured) and result.has_every_remeasured_set(measured)
-  claim result.is_preferred_in(product, measured)
-  claim result.shows_bundles_in_four(product, measured)
-
-  pairs = remeasured_pairs(measured)
-  if not pairs.is_empty() { return Conflict { groups: pairs } }
-
-  // Builds with few flags go first, since they tend to explain each other in small groups.
-  simplest_first = fewest_flags_first(measured)
-  if flag_with_two_costs(product, simplest_first) is some(square) {
-    return Conflict { groups: [square] }
-  }
-
-  var group = first_dependency(product, simplest_first) else panic("the builds conflict")
-  proof simpler_builds_fit(product, measured, simplest_first, group)
-
-  // That group may explain a large build flag by flag, where one similar build would do for most.
-  alike = changes.likely_conflict(product, simplest_first)
-  if first_dependency(product, alike) is some(smaller) and smaller.size < group.size {
-    group = smaller
-  }
-
-  // No group can have fewer than four builds, so one of that size stays.
-  proof conflict_has_four(product, measured, group)
-  if group.size > 4 and bundle_with_two_costs(product, simplest_first) is some(four) {
-    return Conflict { groups: [four] }
-  }
-
-  Conflict { groups: [group] }
-}
+// The claims on fitting are written in these terms, and so may a caller's be.
 
 // Whether there's a group, and each is a conflict among measured builds with none to spare.
 pub spec fn Conflict.is_real_in(self, product: Product, measured: [Build]) -> Bool {
@@ -104,7 +63,7 @@ pub spec fn Conflict.is_preferred_in(self, product: Product, measured: [Build]) 
     }
 }
 
-// The same two, for a product that has just flags. Callers of `fit` may name these in their claims.
+// The same two, for a product that has just flags, as with `fit`.
 pub spec fn Conflict.is_real(self, component_count: ComponentCount, measured: [Build]) -> Bool {
   @is_real_in(Product { component_count }, measured)
 }

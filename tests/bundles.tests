@@ -153,3 +153,19 @@ test "beyond 5,000 flag sets, those with the fewest flags are still compared" {
   var rng = random.new(4), four = sets.map(measure)
   expect Set.of(shown(drawn_builds(edit rng, 6000) + four)) == Set.of(four)
 }
+
+// Neither build of an edition has all of the other's flags, so they don't differ by a bundle.
+test "a swap of one flag for another is shown in four, among builds that are unlike it" {
+  set_time_limit(120s)
+  sets = [span(1, 90), [0] + span(30, 120)].flat_map(edition => [edition + [126], edition + [127]])
+  var rng = random.new(6), four = sets.map(flags => measure(Flags.of(flags)))
+  expect shown(drawn_builds(edit rng, 200) + four) == four
+}
+
+// These four have more flags than any of the drawn sets.
+test "beyond 5,000 flag sets, a small bundle is still found between builds that are nearly alike" {
+  set_time_limit(120s)
+  sets = [span(1, 100), [0] + span(15, 120)].flat_map(edition => [edition, edition + [126, 127]])
+  var rng = random.new(7), four = sets.map(flags => measure(Flags.of(flags)))
+  expect shown(drawn_builds(edit rng, 6000) + four) == four
+}

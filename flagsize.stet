@@ -6,6 +6,8 @@
 
 pub module
 
+part src/refusals
+
 import ./src/builds { fits, nothing_fits, same_size, size_under, solve }
 import ./src/conflicts
 import ./src/explain { explain }
@@ -205,7 +207,6 @@ pub fn Model.size_of(self, enabled: Flags, usual: Flags = Flags {}) -> Answer fa
         and missing.is_within(@component_count)
         and @settles(missing, enabled)
         and @is_build_to_measure(missing, enabled, usual)
-        and if usual == Flags {} { @are_open_flags(missing, enabled) }
     }
   }
 
@@ -289,95 +290,6 @@ pub fn Model.cost_of_interaction(self, interaction: Interaction) -> Fraction? fa
   @solutions.value_at(@component_count + at + 1)
 }
 
-// A usual flag with an open cost can hide what was asked about, since a build has just one size. It
-// often doesn't, as when a bundle's cost is known though none of its flags' are, so that's tested.
-fn Model.build_to_measure(self, enabled: Flags, usual: Flags) -> Flags {
-  proved require enabled.is_within(@component_count), usual.is_within(@component_count)
-  proved require @leaves_open(enabled)
-  claim @is_build_to_measure(result, enabled, usual) and @settles(result, enabled)
-
-  safe = @with_known_flags_as_usual(enabled, usual)
-  routine = safe.union(usual)
-  prove routine.union(usual) == routine
-  if routine == safe { return safe }
-
-  (learned, wanted) = (@product.weights_of(routine), @product.weights_of(enabled))
-  proof sums_settle_sizes(self, routine, learned, enabled, wanted)
-  if @solutions.would_settle(learned, wanted) { routine } else { safe }
-}
-
-// A flag whose costs are all known is on if it's usual, and any other is on if it's enabled. So the
-// size differs from that of `enabled` by a known amount, and measuring either gives the other.
-fn Model.with_known_flags_as_usual(self, enabled: Flags, usual: Flags) -> Flags {
-  proved require enabled.is_within(@component_count), usual.is_within(@component_count)
-  claim every flag in 0..128 {
-    result.has(flag) == if @fixes_all_costs(flag) { usual.has(flag) } else { enabled.has(flag) }
-  }
-
-  claim @settles(result, enabled)
-
-  var missing = enabled.union(usual)
-  for flag in 0..@component_count {
-    invariant every other in 0..128 {
-      missing.has(other)
-        == if other >= flag {
-          enabled.has(other) or usual.has(other)
-        } else if @fixes_all_costs(other) {
-          usual.has(other)
-        } else {
-          enabled.has(other)
-        }
-    }
-
-    source = if @knows_all_costs(flag) { usual } else { enabled }
-    if not source.has(flag) { missing = missing.without(flag) }
-  }
-
-  prove every a: Costs {
-    every b: Costs {
-      if @allows(a) and @allows(b) and same_size(@product, a, b, missing) {
-        same_size(@product, a, b, enabled)
-      }
-    }
-  } by {
-    builds.known_costs_cancel(@product, a, b, missing, enabled, @product.term_count())
-  }
-
-  missing
-}
-
-// Returns true if a flag's own cost is known, and so is that of each interaction that it's in.
-fn Model.knows_all_costs(self, flag: Int) -> Bool {
-  proved require 0 <= flag < @component_count
-  claim result == @fixes_all_costs(flag)
-
-  for at, interaction in @product.interactions {
-    if interaction.flags().has(flag) and not @solutions.determines(@component_count + at + 1) {
-      return false
-    }
-  }
-
-  @solutions.determines(flag + 1)
-}
-
-// What the solver says of two sums holds of the two builds whose sizes they are.
-proof fn sums_settle_sizes(
-  model: Model,
-  missing: Flags,
-  learned: [Int],
-  enabled: Flags,
-  wanted: [Int],
-) {
-  require are_weights_of(model.product, learned, missing)
-  require are_weights_of(model.product, wanted, enabled), model.leaves_open(enabled)
-  claim model.settles(missing, enabled)
-    == (model.solutions.leaves_open(learned) and model.solutions.settles(learned, wanted))
-
-  builds.weights_give_size(model.product, learned, missing)
-  builds.weights_give_size(model.product, wanted, enabled)
-  prove model.settles(missing, enabled) == model.solutions.settles(learned, wanted)
-}
-
 // The claims above are written in these terms, and in those at the end of src/builds.stet.
 
 // A base cost and a cost for each flag and each interaction, which only claims can name.
@@ -410,6 +322,7 @@ pub spec fn Model.settles(self, missing: Flags, enabled: Flags) -> Bool {
 }
 
 // Whether `missing` has just those flags of `enabled` that have a part in a cost that isn't known.
+// That's what `is_build_to_measure` comes to with no usual flags.
 pub spec fn Model.are_open_flags(self, missing: Flags, enabled: Flags) -> Bool {
   every flag in 0..128 {
     missing.has(flag) == (enabled.has(flag) and not @fixes_all_costs(flag))

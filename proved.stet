@@ -101,6 +101,10 @@ pub proof fn what_is_named_was_asked_about_or_usual(model: Model, asked: Flags, 
   }
 }
 
+pub proof fn with_no_usual_flags_just_the_open_ones_are_named(model: Model, asked: Flags) {
+  claim if model.size_of(asked) returns :measure(named) { model.are_open_flags(named, asked) }
+}
+
 // `bare` is the build that's named with no usual flags.
 pub proof fn usual_flags_are_all_on_if_that_settles_it(model: Model, asked: Flags, usual: Flags) {
   claim if model.size_of(asked) returns :measure(bare)

@@ -8,7 +8,9 @@ pub module
 
 part src/refusals
 
-import ./src/builds { fits, nothing_fits, same_size, size_under, solve }
+import ./src/builds {
+  fits, flag_position, interaction_position, nothing_fits, same_size, size_under, solve,
+}
 import ./src/conflicts
 import ./src/explain { explain }
 import ./src/flags
@@ -16,7 +18,7 @@ import ./src/fraction
 import ./src/input
 import ./src/interactions
 import ./src/linear { Solutions, item }
-import ./src/product { are_weights_of }
+import ./src/product { are_weights_of, flag_column, interaction_column }
 import ./src/suspects
 
 pub type Build = builds.Build
@@ -256,7 +258,7 @@ pub fn Model.cost_of(self, flag: Int) -> Fraction? fails UnknownFlag {
   claim if succeeds and result is some(cost) {
     every costs: Costs {
       if @allows(costs) {
-        cost.equals(item(costs.numerators, flag + 1), costs.denominator)
+        cost.equals(item(costs.numerators, flag_position(flag)), costs.denominator)
       }
     }
   }
@@ -265,7 +267,7 @@ pub fn Model.cost_of(self, flag: Int) -> Fraction? fails UnknownFlag {
     fail UnknownFlag { flag, component_count: @component_count }
   }
 
-  @solutions.value_at(flag + 1)
+  @solutions.value_at(flag_column(flag))
 }
 
 // Returns the bytes that an interaction adds to a build in which it counts, or none if the
@@ -280,14 +282,17 @@ pub fn Model.cost_of_interaction(self, interaction: Interaction) -> Fraction? fa
       and if result is some(cost) {
         every costs: Costs {
           if @allows(costs) {
-            cost.equals(item(costs.numerators, @component_count + at + 1), costs.denominator)
+            cost.equals(
+              item(costs.numerators, interaction_position(@product, at)),
+              costs.denominator,
+            )
           }
         }
       }
   }
 
   at = @product.interactions.find(interaction) else fail NotDeclared { interaction }
-  @solutions.value_at(@component_count + at + 1)
+  @solutions.value_at(interaction_column(@product, at))
 }
 
 // The claims above are written in these terms, and in those at the end of src/builds.stet.
@@ -343,11 +348,11 @@ pub spec fn Model.is_build_to_measure(self, missing: Flags, enabled: Flags, usua
 }
 
 // Whether all of the cost assignments that fit give this flag the same cost.
-pub spec fn Model.fixes_cost(self, flag: Int) -> Bool { @solutions.fixes(flag + 1) }
+pub spec fn Model.fixes_cost(self, flag: Int) -> Bool { @solutions.fixes(flag_position(flag)) }
 
 // Whether they all give the same cost to the product's interaction at this position.
 pub spec fn Model.fixes_interaction(self, at: Int) -> Bool {
-  @solutions.fixes(@component_count + at + 1)
+  @solutions.fixes(interaction_position(@product, at))
 }
 
 // Whether they agree on a flag's cost, and on that of each interaction that it's in.

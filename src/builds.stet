@@ -65,6 +65,15 @@ pub fn fewest_flags_first(builds: [Build]) -> List<Build> {
 // be any fractions, they count in units of `1 / denominator` bytes, as `size_under` does.
 pub type Costs = Assignment
 
+// Where a flag's cost is among those numerators. The code has its own `flag_column`, so that claims
+// can check it.
+pub spec fn flag_position(flag: Int) -> Int { flag + 1 }
+
+// The same for `product.interactions[at]`.
+pub spec fn interaction_position(product: Product, at: Int) -> Int {
+  product.component_count + at + 1
+}
+
 // The base cost, plus one cost for each term that's on.
 pub spec fn size_under(product: Product, costs: Costs, flags: Flags) -> Int {
   item(costs.numerators, 0) + cost_below(product, costs, flags, costs.numerators.size - 1)

@@ -64,12 +64,13 @@ fn Model.knows_all_costs(self, flag: Int) -> Bool {
   claim result == @fixes_all_costs(flag)
 
   for at, interaction in @product.interactions {
-    if interaction.flags().has(flag) and not @solutions.determines(@component_count + at + 1) {
+    if interaction.flags().has(flag)
+        and not @solutions.determines(interaction_column(@product, at)) {
       return false
     }
   }
 
-  @solutions.determines(flag + 1)
+  @solutions.determines(flag_column(flag))
 }
 
 // What the solver says of two sums holds of the two builds whose sizes they are.

@@ -106,13 +106,16 @@ pub fn Solutions.would_settle(self, learned: [Int], wanted: [Int]) -> Bool {
   require learned.size == @point.size, wanted.size == @point.size
   claim result == (@leaves_open(learned) and @settles(learned, wanted))
 
-  at = @find_pivot(learned, nonzero_positions(learned)) else return false
+  // Both rows are summed with every direction, so it pays to list their positions.
+  in_learned = nonzero_positions(learned)
+  at = @find_pivot(learned, in_learned) else return false
   proof direction_changes_sum(self, learned, at)
-  slope = weighted_sum(learned, @directions[at])
-  share = weighted_sum(wanted, @directions[at])
+  in_wanted = nonzero_positions(wanted)
+  slope = sparse_sum(learned, in_learned, @directions[at])
+  share = sparse_sum(wanted, in_wanted, @directions[at])
   for other, direction in @directions {
-    change = weighted_sum(wanted, direction).mul(slope)
-    if not change.sub(weighted_sum(learned, direction).mul(share)).is_zero() {
+    change = sparse_sum(wanted, in_wanted, direction).mul(slope)
+    if not change.sub(sparse_sum(learned, in_learned, direction).mul(share)).is_zero() {
       proof disproportion_leaves_open(self, learned, wanted, at, other)
       return false
     }
@@ -143,6 +146,7 @@ pub fn Solutions.add(edit self, weights: [Int], total: Int) -> Effect {
     }
   }
 
+  // Most equations end at the search for a pivot, so `sparse_sum` is what keeps fitting quick.
   used = nonzero_positions(weights)
   excess = sparse_sum(weights, used, @point).sub(@denominator.mul_int(total))
   at = @find_pivot(weights, used) else {
@@ -161,12 +165,9 @@ pub fn Solutions.add(edit self, weights: [Int], total: Int) -> Effect {
 
   // One direction is used up, to cancel the point's excess and every other direction's effect.
   pivot = @directions.swap_remove(at)
-  slope = weighted_sum(weights, pivot)
+  slope = sparse_sum(weights, used, pivot)
   @point = eliminate(@point, slope, pivot, excess, @denominator)
-  for edit direction in @directions {
-    direction = eliminate(direction, slope, pivot, weighted_sum(weights, direction), @denominator)
-  }
-
+  eliminate_from(edit @directions, weights, pivot, slope, @denominator)
   @denominator = slope
   proof step_keeps_minors(before, @point, @denominator, @directions, at, weights, total)
   prove every x: Assignment { @has(x) == (before.has(x) and x.satisfies(weights, total)) } by {
@@ -190,6 +191,26 @@ fn Solutions.find_pivot(self, weights: [Int], used: [Size]) -> Size? {
   }
 
   none
+}
+
+// Uses the pivot, whose weighted sum is `slope`, to cancel each vector's weighted sum.
+fn eliminate_from(
+  edit vectors: List<Vector>,
+  weights: [Int],
+  pivot: Vector,
+  slope: Integer,
+  divisor: Integer,
+) {
+  proved require pivot.size == weights.size, divisor.value() != 0
+  proved require slope.value() == dot(weights, values(pivot))
+  proved require every vector in vectors { can_eliminate(vector, pivot, weights, divisor.value()) }
+  claim never panics except ["deep recursion"]
+  claim are_eliminated(vectors, old vectors, pivot, weights, divisor.value())
+
+  // Every entry is rewritten here anyway, so a sparse sum would save little.
+  for edit vector in vectors {
+    vector = eliminate(vector, slope, pivot, weighted_sum(weights, vector), divisor)
+  }
 }
 
 // Returns `(vector * slope - pivot * excess) / divisor`. Bareiss showed that this divides evenly if
@@ -233,6 +254,8 @@ fn eliminate(
   eliminated
 }
 
+// There are two ways to take a weighted sum, and each is kept for its speed. This one needs nothing
+// prepared. `Basis` uses it, since finding suspects sums one sparse vector with many weights.
 fn weighted_sum(weights: [Int], vector: [Integer]) -> Integer {
   proved require weights.size == vector.size
   claim result.value() == dot(weights, values(vector))
@@ -241,7 +264,7 @@ fn weighted_sum(weights: [Int], vector: [Integer]) -> Integer {
   for at, weight in weights {
     invariant sum.value() == dot_before(weights, values(vector), at)
 
-    // The vector is tested first, since finding suspects sums one sparse vector with many weights.
+    // The vector is tested first. The other order makes finding suspects up to twice as slow.
     if vector[at].is_zero() or weight == 0 { continue }
     sum = if weight == 1 { sum.add(vector[at]) } else { sum.add(vector[at].mul_int(weight)) }
   }
@@ -249,8 +272,9 @@ fn weighted_sum(weights: [Int], vector: [Integer]) -> Integer {
   sum
 }
 
-// The same sum, reading only the positions that the weights use. Every build and every question
-// takes a sum for each direction, and most builds have few of the flags.
+// The same sum, reading only the positions that the weights use. The methods of `Solutions` use it,
+// since every build and every question takes a sum for each direction, and most builds have few of
+// the flags. test/sparse.sh fails if those get slow.
 fn sparse_sum(weights: [Int], used: [Size], vector: [Integer]) -> Integer {
   proved require weights.size == vector.size, covers(used, weights, weights.size)
   claim result.value() == dot(weights, values(vector))

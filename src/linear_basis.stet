@@ -53,12 +53,13 @@ pub fn Basis.add(edit self, row: [Int]) -> Bool {
   proof exchange_divides(before, at, row)
 
   pivot = @directions.swap_remove(at)
-  eliminate_from(edit @directions, row, pivot, @denominator)
-  eliminate_from(edit @duals, row, pivot, @denominator)
+  slope = weighted_sum(row, pivot)
+  eliminate_from(edit @directions, row, pivot, slope, @denominator)
+  eliminate_from(edit @duals, row, pivot, slope, @denominator)
   proof exchange_keeps_minors(before, @duals, @directions, at, row)
   proof exchange_keeps_multiples(before, @duals, @directions, at, row)
   proof exchange_keeps_rows(before, @duals, @directions, at, row)
-  @denominator = weighted_sum(row, pivot)
+  @denominator = slope
   @duals.push(pivot)
   @rows = proof_only(@rows + [row])
   true
@@ -94,20 +95,9 @@ pub fn Multiples.add_up_to(self, column: [Int], total: Int) -> Bool {
   require column.size == @numerators.size
   claim result == @give(column, total)
 
+  // Thousands of columns are each summed just once with these multiples, which are often mostly 0.
+  // Listing each column's positions for `sparse_sum` makes suspects among dense builds slower.
   weighted_sum(column, @numerators).sub(@denominator.mul_int(total)).is_zero()
-}
-
-// Uses the pivot to cancel each vector's weighted sum.
-fn eliminate_from(edit vectors: List<Vector>, weights: [Int], pivot: Vector, divisor: Integer) {
-  proved require pivot.size == weights.size, divisor.value() != 0
-  proved require every vector in vectors { can_eliminate(vector, pivot, weights, divisor.value()) }
-  claim never panics except ["deep recursion"]
-  claim are_eliminated(vectors, old vectors, pivot, weights, divisor.value())
-
-  slope = weighted_sum(weights, pivot)
-  for edit vector in vectors {
-    vector = eliminate(vector, slope, pivot, weighted_sum(weights, vector), divisor)
-  }
 }
 
 // The claims above are written in these terms.

@@ -41,7 +41,8 @@ pub type FirstPairs { by_step: Map<Step, Pair> }
 pub fn FirstPairs.new() -> FirstPairs { FirstPairs { by_step: Map() } }
 
 // Returns the first pair that took the same step as this one, if they disagree on its cost.
-pub fn FirstPairs.add(edit self, product: Product, pair: Pair) -> Pair? {
+// It's inline because the search for one flag does little else.
+pub inline fn FirstPairs.add(edit self, product: Product, pair: Pair) -> Pair? {
   proved require @are_by_step(product)
   claim @are_by_step(product)
   claim every other: Pair {

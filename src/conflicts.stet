@@ -1,7 +1,7 @@
 // What a caller is told when no costs fit, and what's promised of it. explain.stet finds one.
 import ./builds { Build, has_remeasured_set, is_conflict_among, is_remeasured }
 import ./bundles { has_at_most_sets }
-import ./dependencies { has_fewest_flags }
+import ./dependencies { has_fewest_flags, is_smaller_than_simplest }
 import ./flags { ComponentCount }
 import ./product { Product }
 import ./remeasured { is_first_pair, is_remeasured_pair }
@@ -55,11 +55,8 @@ pub spec fn Conflict.is_preferred_in(self, product: Product, measured: [Build]) 
     and if has_flag_square(product, measured) {
       is_flag_square(product, @groups[0])
     } else {
-      has_fewest_flags(product, @groups[0], measured) or any larger: Group {
-        larger.builds.size > @groups[0].size
-          and is_conflict_among(product, larger.builds, measured)
-          and has_fewest_flags(product, larger.builds, measured)
-      }
+      has_fewest_flags(product, @groups[0], measured)
+        or is_smaller_than_simplest(product, @groups[0].size, measured)
     }
 }
 
@@ -85,5 +82,3 @@ pub spec fn Conflict.shows_bundles_in_four(self, product: Product, measured: [Bu
     @groups.size == 1 and @groups[0].size == 4
   }
 }
-
-spec data Group { builds: List<Build> }

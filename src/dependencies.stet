@@ -49,6 +49,17 @@ pub spec fn has_fewest_flags(product: Product, group: [Build], measured: [Build]
   every build in group { something_fits(product, simpler_than(build, measured)) }
 }
 
+spec data Group { builds: List<Build> }
+
+// Whether such a conflict with the fewest flags has more than so many builds.
+pub spec fn is_smaller_than_simplest(product: Product, size: Int, measured: [Build]) -> Bool {
+  any larger: Group {
+    larger.builds.size > size
+      and is_conflict_among(product, larger.builds, measured)
+      and has_fewest_flags(product, larger.builds, measured)
+  }
+}
+
 spec fn simpler_than(build: Build, measured: [Build]) -> [Build] {
   measured.filter(other => other.flags.count() < build.flags.count())
 }

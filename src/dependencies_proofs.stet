@@ -118,7 +118,8 @@ proof fn rest_fits(
   independence.open_build_fits(product, others, witnesses[last], rest)
 }
 
-pub proof fn simpler_builds_fit(
+// `group` is the first dependency of the builds, once they're sorted by flag count.
+pub proof fn first_is_simplest(
   product: Product,
   measured: [Build],
   sorted: [Build],
@@ -130,7 +131,11 @@ pub proof fn simpler_builds_fit(
   }
 
   require any at in 0..sorted.size { is_first_conflict(product, sorted, at, group) }
-  claim every build in group { something_fits(product, simpler_than(build, measured)) } by {
+  require is_conflict_among(product, group, measured)
+  claim has_fewest_flags(product, group, measured)
+  claim every size in 0..group.size { is_smaller_than_simplest(product, size, measured) }
+
+  prove every build in group { something_fits(product, simpler_than(build, measured)) } by {
     prove every at in 0..sorted.size {
       if is_first_conflict(product, sorted, at, group) {
         something_fits(product, simpler_than(build, measured))

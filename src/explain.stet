@@ -16,7 +16,7 @@ import ./builds { Build, fewest_flags_first, has_remeasured_set, nothing_fits }
 import ./bundles { bundle_with_two_costs }
 import ./changes { conflict_among_changes }
 import ./conflicts { Conflict }
-import ./dependencies { first_dependency, simpler_builds_fit }
+import ./dependencies { first_dependency, first_is_simplest }
 import ./product { Product }
 import ./remeasured { remeasured_pairs }
 import ./single_flags { flag_with_two_costs }
@@ -41,7 +41,7 @@ pub fn explain(product: Product, measured: [Build]) -> Conflict {
   }
 
   var group = first_dependency(product, simplest_first) else panic("the builds conflict")
-  proof simpler_builds_fit(product, measured, simplest_first, group)
+  proof first_is_simplest(product, measured, simplest_first, group)
   if conflict_among_changes(product, simplest_first) is some(other) and other.size < group.size {
     group = other
   }

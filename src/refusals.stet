@@ -45,16 +45,7 @@ fn Model.with_known_flags_as_usual(self, enabled: Flags, usual: Flags) -> Flags 
     if not source.has(flag) { missing = missing.without(flag) }
   }
 
-  prove every a: Costs {
-    every b: Costs {
-      if @allows(a) and @allows(b) and same_size(@product, a, b, missing) {
-        same_size(@product, a, b, enabled)
-      }
-    }
-  } by {
-    builds.known_costs_cancel(@product, a, b, missing, enabled, @product.term_count())
-  }
-
+  proof known_flags_make_no_difference(self, missing, enabled)
   missing
 }
 
@@ -71,6 +62,41 @@ fn Model.knows_all_costs(self, flag: Int) -> Bool {
   }
 
   @solutions.determines(flag_column(flag))
+}
+
+// Two builds that differ only in flags whose costs are all known differ by a known amount.
+proof fn known_flags_make_no_difference(model: Model, missing: Flags, enabled: Flags) {
+  spec product = model.product
+
+  require every flag in 0..128 {
+    if missing.has(flag) != enabled.has(flag) { model.fixes_all_costs(flag) }
+  }
+
+  claim model.settles(missing, enabled)
+
+  prove every term in 0..product.term_count() {
+    if product.is_on(term, missing) != product.is_on(term, enabled) {
+      model.solutions.fixes(term + 1)
+    }
+  } by {
+    if product.is_on(term, missing) != product.is_on(term, enabled) {
+      if term < product.component_count {
+        prove model.fixes_cost(term)
+      } else {
+        prove model.fixes_interaction(term - product.component_count)
+      }
+    }
+  }
+
+  prove every a: Costs {
+    every b: Costs {
+      if model.allows(a) and model.allows(b) and same_size(product, a, b, missing) {
+        same_size(product, a, b, enabled)
+      }
+    }
+  } by {
+    builds.known_costs_cancel(product, a, b, missing, enabled, product.term_count())
+  }
 }
 
 // What the solver says of two sums holds of the two builds whose sizes they are.

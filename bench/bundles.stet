@@ -1,10 +1,10 @@
 // Times explaining a conflict among 5,000 flag sets, of which millions of pairs differ by a bundle.
 // It exits with 1 if an answer is wrong, or takes 10 seconds.
-import flagsize { Build, Conflict, Flags, Interaction, fit_with }
+import flagsize { Build, Flags, Interaction }
 import random
 import u128 { U128 }
-
-const time_limit = 10s
+import ./timing { report_fit, time_limit }
+import /tests/samples { Sample }
 
 // Each set has all of the flags below its layer, some of those in it, and none above it. So it has
 // all of the flags of each set in a lower layer.
@@ -19,24 +19,6 @@ fn layered_sets(count: Size, layer_width: Int) -> List<Flags> {
   sets.keys()
 }
 
-fn measure(flags: Flags, declared: [Interaction]) -> Build {
-  extra = 50 * declared.count(interaction => interaction.counts_in(flags))
-  Build { flags, bytes: 100_000 + flags.list().sum(flag => 1000 + flag) + extra }
-}
-
-// Returns none if the builds fit, or if it takes too long to show that they don't.
-fn timed_conflict(label: Str, builds: [Build], declared: [Interaction]) -> List<Build>? {
-  start = Clock.monotonic()
-  _ = fit_with(128, builds, declared) catch Conflict(conflict) {
-    elapsed = Clock.monotonic() - start
-    group = conflict.groups[0]
-    Console.print("{label}: a conflict of {group.size} builds in {elapsed.ms()} ms")
-    return if elapsed < time_limit { group } else { none }
-  }
-
-  none
-}
-
 fn main() -> u8 {
   // This build is far too small. It's in no layer, so no bundle shows that, and all are compared.
   stray = Flags { mask: U128 { high: 0x1555_5555_5555_5555, low: 0x5555_5555_5555_5555 } }
@@ -47,14 +29,16 @@ fn main() -> u8 {
     label = "layers of {layer_width} flags, {interaction_count} interactions"
     declared =
       List.filled_by(interaction_count, at => Interaction.joint(Flags.of([6 * at, 6 * at + 2])))
-    builds = layered_sets(4999, layer_width).map(flags => measure(flags, declared))
-    large = timed_conflict("{label}, one wrong", builds + [wrong], declared) else []
+    sample = Sample { interactions: declared.map(interaction => (interaction, 50)) }
+    builds = sample.measure_all(layered_sets(4999, layer_width))
+    large = report_fit("{label}, one wrong", builds + [wrong], declared)
 
     // With these three, the wrong build is one of two editions that are measured with a bundle.
     bundle = Flags { mask: stray.mask.bit_not() }
-    three = [Flags {}, bundle, stray.union(bundle)].map(flags => measure(flags, declared))
-    small = timed_conflict("{label}, a bundle", builds[..4996] + three + [wrong], declared) else []
-    if not large.has(wrong) or small.size != 4 { is_ok = false }
+    three = sample.measure_all([Flags {}, bundle, stray.union(bundle)])
+    small = report_fit("{label}, a bundle", builds[..4996] + three + [wrong], declared)
+    if not large.conflict.has(wrong) or small.conflict.size != 4 { is_ok = false }
+    if max(large.elapsed, small.elapsed) >= time_limit { is_ok = false }
   }
 
   if is_ok { 0 } else { 1 }

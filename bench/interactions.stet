@@ -1,10 +1,11 @@
 // Times fitting and finding suspects with 128 components, 16 interactions and 1,000 dense builds.
 // It exits with 1 if an answer is wrong, or takes 10 seconds.
-import flagsize { Build, Conflict, Flags, Interaction, find_suspects, fit_with }
+import flagsize { Flags, Interaction, find_suspects }
 import random
+import ./timing { report, report_fit, time_limit }
+import /tests/samples { Sample, dense_sets }
 
 const build_count = 1000
-const time_limit = 10s
 
 fn declared() -> List<Interaction> {
   List.filled_by(16, at => {
@@ -14,30 +15,12 @@ fn declared() -> List<Interaction> {
   })
 }
 
-// The sizes follow large hidden costs, and flags 3 and 127 save 700 bytes together.
-fn measure(sets: [Flags]) -> List<Build> {
+// The costs are large, and flags 3 and 127 save 700 bytes together.
+fn hidden_costs() -> Sample {
   var rng = random.new(1)
-  costs = List.filled_by(128 + 16, _ => rng.below(1 << 50))
-  interactions = declared()
-  sets.map(flags => {
-    var bytes = 5_000_000 + flags.list().sum(flag => costs[flag])
-    for at, interaction in interactions {
-      if interaction.counts_in(flags) { bytes += costs[128 + at] }
-    }
-
-    if flags.has(3) and flags.has(127) { bytes -= 700 }
-    Build { flags, bytes }
-  })
-}
-
-fn dense_sets(count: Size) -> List<Flags> {
-  var rng = random.new(2)
-  List.filled_by(count, _ => {
-    var flags = Flags {}
-    flags.mask.high = rng.next()
-    flags.mask.low = rng.next()
-    flags
-  })
+  costs = List.filled_by(128, _ => rng.below(1 << 50))
+  interactions = declared().map(interaction => (interaction, rng.below(1 << 50)))
+  Sample { base: 5_000_000, costs, interactions }.with_saving(3, 127, 700)
 }
 
 // Flags 64 to 95 are always on or off together, and so are 96 to 127.
@@ -59,45 +42,35 @@ fn with_variations(sets: [Flags]) -> List<Flags> {
   })
 }
 
-fn fit_outcome(builds: [Build], interactions: [Interaction]) -> Text {
-  _ = fit_with(128, builds, interactions) catch Conflict(_) { return "a conflict" }
-  "fitted"
-}
-
-fn is_quick<E>(label: Str, work: fn() -> Text fails E) -> Bool fails E {
-  start = Clock.monotonic()
-  outcome = work()
-  elapsed = Clock.monotonic() - start
-  Console.print("{label}: {outcome} in {elapsed.ms()} ms")
-  elapsed < time_limit
-}
-
 fn main() -> u8 {
-  sets = dense_sets(build_count)
+  var rng = random.new(2)
+  sets = dense_sets(edit rng, build_count)
   plans = [
-    ("dense", measure(sets)),
-    ("repeated", measure(List.filled_by(build_count, at => sets[at % 146]))),
-    ("bundled", measure(sets.map(bundled))),
-    ("varied", measure(with_variations(sets))),
+    ("dense", sets),
+    ("repeated", List.filled_by(build_count, at => sets[at % 146])),
+    ("bundled", sets.map(bundled)),
+    ("varied", with_variations(sets)),
   ]
 
   culprit = Flags.of([3, 127])
   var is_ok = true
-  for (plan, builds) in plans {
+  for (plan, planned) in plans {
+    builds = hidden_costs().measure_all(planned)
     var found = List<Flags>()
     timings = [
-      is_quick("{plan}, as declared", () => fit_outcome(builds, declared())),
-      is_quick(
+      report_fit("{plan}, as declared", builds, declared()).elapsed,
+      report_fit(
         "{plan}, with the pair",
-        () => fit_outcome(builds, declared() + [Interaction.joint(culprit)]),
-      ),
-      is_quick("{plan}, suspects", () => {
+        builds,
+        declared() + [Interaction.joint(culprit)],
+      ).elapsed,
+      report("{plan}, suspects", () => {
         found = find_suspects(128, builds, declared())
         "{found.size} found"
       }),
     ]
 
-    if timings.has(false) or not found.has(culprit) { is_ok = false }
+    if timings.any(elapsed => elapsed >= time_limit) or not found.has(culprit) { is_ok = false }
   }
 
   if is_ok { 0 } else { 1 }

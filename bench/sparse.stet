@@ -4,36 +4,32 @@
 // cost is known. It exits with 1 if an answer is wrong, or if the open costs slow it too much.
 import flagsize { Build, Flags, fit }
 import random
-import u128 { U128 }
+import ./timing { time }
+import /tests/samples { Sample, all_sets_of_16_flags, base_and_each_flag, repeats_of_32_sets }
 
-// This is about what it was before interactions were added, which mustn't make the package slower.
+// The solver's sparse sums keep the slowdown near 3. With plain sums it's over 10.
 const max_slowdown = 10
 
-fn measure(flags: Flags) -> Build {
-  Build { flags, bytes: 100_000 + flags.list().sum(flag => 1000 + flag) }
-}
-
 // Returns how long it takes to fit the builds after some others, and then to ask for their sizes.
-fn time(before: [Build], builds: [Build]) -> Duration {
+fn time_to_answer(before: [Build], builds: [Build]) -> Duration {
   measured = before + builds
-  start = Clock.monotonic()
-  model = fit(128, measured)
-  for build in builds {
-    if model.size_of(build.flags) != :size(build.bytes) { panic("{build} was measured") }
-  }
-
-  Clock.monotonic() - start
+  time(() => {
+    model = fit(128, measured)
+    for build in builds {
+      if model.size_of(build.flags) != :size(build.bytes) { panic("{build} was measured") }
+    }
+  })
 }
 
 fn is_quick(label: Str, sets: [Flags]) -> Bool {
-  builds = sets.map(measure)
-  singles = [measure(Flags {})] + List.filled_by(128, flag => measure(Flags.of([flag])))
+  builds = Sample {}.measure_all(sets)
+  singles = Sample {}.measure_all(base_and_each_flag())
 
   // They take turns and the best times count, since other work on the machine only adds to them.
   var open = 1h, known = 1h
   for _ in 0..5 {
-    open = min(open, time([], builds))
-    known = min(known, time(singles, builds))
+    open = min(open, time_to_answer([], builds))
+    known = min(known, time_to_answer(singles, builds))
   }
 
   Console.print("{label}: {open.ms()} ms, and {known.ms()} ms with every cost known")
@@ -56,14 +52,8 @@ fn drawn_sets(edit rng: random.Rng, group_size: Int) -> List<Flags> {
 fn main() -> u8 {
   var rng = random.new(1)
   plans = [
-    (
-      "all sets of 16 flags",
-      List.filled_by(1 << 16, mask => Flags { mask: U128 { low: u64(mask) } }),
-    ),
-    (
-      "repeats of 32 builds",
-      List.filled_by(100_000, at => Flags { mask: U128 { low: u64((1 << (at % 32)) >> 1) } }),
-    ),
+    ("all sets of 16 flags", all_sets_of_16_flags()),
+    ("repeats of 32 builds", repeats_of_32_sets()),
     ("drawn flags", drawn_sets(edit rng, 1)),
     ("drawn pairs that go together", drawn_sets(edit rng, 2)),
     ("drawn threes that go together", drawn_sets(edit rng, 3)),

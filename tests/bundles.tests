@@ -1,18 +1,13 @@
 // Two editions that disagree on what a bundle of flags adds, among 128 components.
 import flagsize { Build, Conflict, Flags, Interaction, fit_with }
 import random
-import u128 { U128 }
 import ./helpers { answer, build, joint, shared_by, span }
+import ./samples { Sample, dense_sets, each_flag_alone }
 
-// Flag n costs 1,000 + n, and flags 0 and 127 save 700 bytes together.
-fn measure(flags: Flags) -> Build {
-  saving = if flags.has(0) and flags.has(127) { 700 } else { 0 }
-  Build { flags, bytes: 100_000 + flags.list().sum(flag => 1000 + flag) - saving }
-}
+// Flags 0 and 127 save 700 bytes together.
+fn measure(sets: [Flags]) -> List<Build> { Sample {}.with_saving(0, 127, 700).measure_all(sets) }
 
-fn drawn_builds(edit rng: random.Rng, count: Size) -> List<Build> {
-  List.filled_by(count, _ => measure(Flags { mask: U128 { high: rng.next(), low: rng.next() } }))
-}
+fn measure_lists(sets: [List<Int>]) -> List<Build> { measure(sets.map(flags => Flags.of(flags))) }
 
 fn shown(measured: [Build], declared: [Interaction] = []) -> List<Build> {
   _ = fit_with(128, measured, declared) catch Conflict(conflict) {
@@ -35,16 +30,14 @@ fn unlike_editions() -> List<Build> {
 test "editions that are unlike each other are shown in four, in either order" {
   set_time_limit(120s)
   four = unlike_editions()
-  chain = List.filled_by(127, flag => measure(Flags.of([flag, flag + 1])))
-  measured = chain + [measure(Flags {}), measure(Flags.of([0]))] + four
+  chain = List.filled_by(127, flag => span(flag, flag + 1))
+  measured = measure_lists(chain) + measure_lists([[], [0]]) + four
 
   // The bundle switches this interaction in both editions.
   declared: List<Interaction> = each([], [joint([126, 127])])
   expect shown(measured, declared) == four
   expect shown(measured.reversed(), declared) == four
 }
-
-fn each_flag_alone() -> List<Build> { List.filled_by(128, flag => measure(Flags.of([flag]))) }
 
 fn halves() -> List<Build> {
   [
@@ -56,11 +49,11 @@ fn halves() -> List<Build> {
 }
 
 test "a large bundle is shown in four" {
-  expect Set.of(shown(each_flag_alone() + halves())) == Set.of(halves())
+  expect Set.of(shown(measure(each_flag_alone()) + halves())) == Set.of(halves())
 }
 
 test "of two bundles with two costs, the same one is shown in either order" {
-  measured = each_flag_alone() + halves() + unlike_editions()
+  measured = measure(each_flag_alone()) + halves() + unlike_editions()
   expect shown(measured) == unlike_editions()
   expect shown(measured.reversed()) == unlike_editions()
 }
@@ -76,23 +69,23 @@ test "a flag with two costs is found among any number of flag sets" {
   ]
 
   var rng = random.new(5)
-  expect shown(drawn_builds(edit rng, 6000) + four) == four
+  expect shown(measure(dense_sets(edit rng, 6000)) + four) == four
 }
 
 test "a flag with two costs is shown ahead of a bundle with two" {
   both = build([0, 127], 101_427)
-  expect shown(each_flag_alone() + halves() + [both])
+  expect shown(measure(each_flag_alone()) + halves() + [both])
     == [build([], 100_000), build([0], 101_000), build([127], 101_127), both]
 }
 
 // None of these has all of another's flags, so they don't differ by a bundle.
 test "four builds with few flags are shown ahead of a bundle with two costs" {
-  four = [[1, 2], [0, 2], [1, 127], [0, 127]].map(flags => measure(Flags.of(flags)))
+  four = measure_lists([[1, 2], [0, 2], [1, 127], [0, 127]])
   expect Set.of(shown(halves() + four)) == Set.of(four)
 }
 
 test "a bundle is no conflict if it switches an interaction in just one edition" {
-  model = fit_with(128, each_flag_alone() + halves(), [joint([0, 127])])
+  model = fit_with(128, measure(each_flag_alone()) + halves(), [joint([0, 127])])
   expect answer(model, [0, 127]) == "101,427 bytes"
 }
 
@@ -106,7 +99,7 @@ test "thousands of other builds don't hide the four" {
   ]
 
   var rng = random.new(3)
-  others = drawn_builds(edit rng, each(1000, 3000, 4996))
+  others = measure(dense_sets(edit rng, each(1000, 3000, 4996)))
   expect Set.of(shown(others + four)) == Set.of(four)
 }
 
@@ -126,7 +119,7 @@ test "any two editions and any bundle are shown in four, whatever the order and 
   editions = [drawn_from(edit rng, rest, chance), drawn_from(edit rng, rest, 64) + [0]]
   others = List.filled_by(200, _ => drawn_from(edit rng, span(1, 127), 4))
   sets = others + editions + editions.map(edition => edition + bundle)
-  var measured = sets.map(flags => measure(Flags.of(flags)))
+  var measured = measure_lists(sets)
   declared = [joint([1, 2]), shared_by([1, 127])][..rng.below(3)]
 
   four = shown(measured, declared)
@@ -139,7 +132,7 @@ test "any two editions and any bundle are shown in four, whatever the order and 
 
 test "the limit of 5,000 is on different flag sets, however often they were measured" {
   set_time_limit(120s)
-  measured = List.filled(50, each_flag_alone()).flat_map(builds => builds) + halves()
+  measured = List.filled(50, measure(each_flag_alone())).flat_map(builds => builds) + halves()
   expect Set.of(shown(measured)) == Set.of(halves())
 }
 
@@ -150,22 +143,22 @@ test "beyond 5,000 flag sets, those with the fewest flags are still compared" {
     edition,
     edition.union(Flags.of(span(98, 127))),
   ])
-  var rng = random.new(4), four = sets.map(measure)
-  expect Set.of(shown(drawn_builds(edit rng, 6000) + four)) == Set.of(four)
+  var rng = random.new(4), four = measure(sets)
+  expect Set.of(shown(measure(dense_sets(edit rng, 6000)) + four)) == Set.of(four)
 }
 
 // Neither build of an edition has all of the other's flags, so they don't differ by a bundle.
 test "a swap of one flag for another is shown in four, among builds that are unlike it" {
   set_time_limit(120s)
   sets = [span(1, 90), [0] + span(30, 120)].flat_map(edition => [edition + [126], edition + [127]])
-  var rng = random.new(6), four = sets.map(flags => measure(Flags.of(flags)))
-  expect shown(drawn_builds(edit rng, 200) + four) == four
+  var rng = random.new(6), four = measure_lists(sets)
+  expect shown(measure(dense_sets(edit rng, 200)) + four) == four
 }
 
 // These four have more flags than any of the drawn sets.
 test "beyond 5,000 flag sets, a small bundle is still found between builds that are nearly alike" {
   set_time_limit(120s)
   sets = [span(1, 100), [0] + span(15, 120)].flat_map(edition => [edition, edition + [126, 127]])
-  var rng = random.new(7), four = sets.map(flags => measure(Flags.of(flags)))
-  expect shown(drawn_builds(edit rng, 6000) + four) == four
+  var rng = random.new(7), four = measure_lists(sets)
+  expect shown(measure(dense_sets(edit rng, 6000)) + four) == four
 }

@@ -1,25 +1,7 @@
 // All 128 components, with dense builds, whose elimination outgrows every fixed-width integer.
 import flagsize { Build, Conflict, Flags, fit, fit_with }
 import random
-import ./helpers { joint, shared_by }
-
-// Returns builds with about half of the flags on, whose sizes follow hidden costs of up to 2^55.
-fn dense_builds(count: Size) -> List<Build> {
-  var rng = random.new(128), builds = List<Build>()
-  costs = List.filled_by(128, _ => rng.below(1 << 55) - (1 << 50))
-  for _ in 0..count {
-    var enabled = List<Int>(), bytes = 1 << 60
-    for flag, cost in costs {
-      if rng.below(2) == 0 { continue }
-      enabled.push(flag)
-      bytes += cost
-    }
-
-    builds.push(Build { flags: Flags.of(enabled), bytes })
-  }
-
-  builds
-}
+import ./helpers { dense_builds, joint, shared_by }
 
 test "one build short of full rank, measuring what's named settles every size" {
   set_time_limit(120s)

@@ -1,4 +1,6 @@
 import flagsize { Build, ByteCount, Flags, Interaction, Model }
+import random
+import ./samples { Sample, dense_sets }
 
 pub fn build(flags: [Int], bytes: ByteCount) -> Build { Build { flags: Flags.of(flags), bytes } }
 
@@ -16,4 +18,12 @@ pub fn joint(flags: [Int]) -> Interaction { :joint(Flags.of(flags)) }
 // The base and each of three flags alone.
 pub fn singles() -> List<Build> {
   [build([], 1000), build([0], 1200), build([1], 1300), build([2], 1030)]
+}
+
+// Returns dense builds whose sizes follow hidden costs of up to 2^55, so that their elimination
+// outgrows every fixed-width integer.
+pub fn dense_builds(count: Size) -> List<Build> {
+  var rng = random.new(128)
+  costs = List.filled_by(128, _ => rng.below(1 << 55) - (1 << 50))
+  Sample { base: 1 << 60, costs }.measure_all(dense_sets(edit rng, count))
 }

@@ -1,13 +1,13 @@
 // Hides a small conflict between two interacting components among builds that make larger ones.
-import flagsize { Build, Conflict, Flags, fit }
+import flagsize { Conflict, Flags, fit }
 import random
+import ./samples { Sample }
 
 const count = 32
 
 // The product's sizes are additive, except that flags 0 and 1 share some code.
-fn measure(flags: Flags, costs: [Int]) -> Build {
-  saving = if flags.has(0) and flags.has(1) { 7 } else { 0 }
-  Build { flags, bytes: 1000 + flags.list().sum(flag => costs[flag]) - saving }
+fn overlapping(take costs: List<Int>) -> Sample {
+  Sample { base: 1000, costs }.with_saving(0, 1, 7)
 }
 
 fn switched(flags: Flags, switches: [Int]) -> Flags {
@@ -54,7 +54,7 @@ test "an interaction that builds nearly alike show is reported in as few builds"
   for _ in 0..rng.below(count + 10) { sets.push(new_edition(edit rng, Flags {}, 0, sets)) }
 
   costs = List.filled_by(count, _ => rng.below(100))
-  var measured = sets.map(flags => measure(flags, costs))
+  var measured = overlapping(costs).measure_all(sets)
   measured.append(copy measured[..rng.below(measured.size)])
   rng.shuffle(edit measured)
 
@@ -80,6 +80,6 @@ test "a similar build is found across 999 others, however often they repeat" {
   edition = Flags.of([0, 3, 4, 5, 6, 7, 8, 9, 10, 11])
   var sets = List.filled_by(count, flag => Flags.of([flag])) + fillers.keys() + fillers.keys()
   sets.extend([Flags {}, edition, switched(edition, [1, 2])])
-  measured = sets.map(flags => measure(flags, [10; count]))
+  measured = overlapping(List.filled(count, 10)).measure_all(sets)
   expect fit(count, measured) fails Conflict(conflict) and conflict.groups[0].size == 5
 }

@@ -3,7 +3,7 @@ import flagsize {
   Build, Conflict, Flags, Fraction, Interaction, Model, find_suspects, fit, fit_with,
 }
 import random
-import u128 { U128 }
+import ./samples { counts, flags_of }
 
 fn rank(take rows: List<List<Int>>) -> Int {
   var found = 0
@@ -22,13 +22,6 @@ fn rank(take rows: List<List<Int>>) -> Int {
 }
 
 const most_components = 12
-
-fn counts(interaction: Interaction, enabled: Flags) -> Bool {
-  match interaction {
-    :shared(flags) => flags.list().any(flag => enabled.has(flag))
-    :joint(flags) => flags.list().all(flag => enabled.has(flag))
-  }
-}
 
 // The columns are the flags, the interactions and the base.
 fn row_of(declared: [Interaction], flags: Flags) -> List<Int> {
@@ -66,8 +59,6 @@ fn is_forced(
   rank(full_rows(declared, builds) + [row.map(entry => entry * scale) + [total]])
     == rank(full_rows(declared, builds))
 }
-
-fn flags_of(mask: Int) -> Flags { Flags { mask: U128 { low: u64(mask) } } }
 
 fn check_answers(declared: [Interaction], model: Model, builds: [Build]) {
   for build in builds { expect model.size_of(build.flags) == :size(build.bytes) }

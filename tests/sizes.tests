@@ -1,6 +1,6 @@
 import flagsize { Build, ByteCount, ComponentCount, Conflict, Flags, UnknownFlag, fit }
-import u128 { U128 }
 import ./helpers { answer, build, span }
+import ./samples { Sample, all_sets_of_16_flags, repeats_of_32_sets }
 
 test "a size is the base plus each flag's cost, which may be negative" {
   model = fit(3, [build([], 1000), build([0], 1200), build([1], 1030), build([2], 900)])
@@ -101,16 +101,11 @@ test "one byte and one component are singular" {
   expect answer(model, [1]) fails unknown and "{unknown}" == "there's no flag 1 among 1 component"
 }
 
-fn sparse_build(mask: Int) -> Build {
-  flags = Flags { mask: U128 { low: u64(mask) } }
-  Build { flags, bytes: 100_000 + flags.list().sum(flag => 1000 + flag) }
-}
-
 test "many builds with few flags give their sizes while most costs are open" {
   set_time_limit(120s)
-  subsets = List.filled_by(1 << 16, sparse_build)
+  subsets = Sample {}.measure_all(all_sets_of_16_flags())
   expect answer(fit(128, subsets), span(0, 15)) == "116,120 bytes"
 
-  repeats = List.filled_by(100_000, at => sparse_build((1 << (at % 32)) >> 1))
+  repeats = Sample {}.measure_all(repeats_of_32_sets())
   expect answer(fit(128, repeats), [0, 30]) == "102,030 bytes"
 }

@@ -3,6 +3,7 @@ import flagsize {
 }
 import random
 import ./helpers { answer, build, joint, shared_by, singles, span }
+import ./samples { Sample, base_and_each_flag, dense_sets, lower_half }
 
 fn suspects_of(measured: [Build], declared: [Interaction] = []) -> Text {
   "{find_suspects(3, measured, declared)}"
@@ -67,40 +68,27 @@ test "finding suspects rejects what fitting does" {
   expect find_suspects(3, measured) fails UnknownFlag { flag: 5, component_count: 3 }
 }
 
-fn base_and_singles(measure: fn(Flags) -> Size) -> List<Build> {
-  sets = [Flags {}] + List.filled_by(128, flag => Flags.of([flag]))
-  sets.map(flags => Build { flags, bytes: measure(flags) })
-}
-
-fn additive_size(flags: Flags) -> Size { 5_000_000 + flags.list().sum(flag => 1000 + flag) }
-
-fn real_size(flags: Flags) -> Size {
-  additive_size(flags) - if flags.has(3) and flags.has(127) { 700 } else { 0 }
+// Flags 3 and 127 save 700 bytes together.
+fn measure_with_each_flag(sets: [Flags]) -> List<Build> {
+  Sample { base: 5_000_000 }.with_saving(3, 127, 700).measure_all(base_and_each_flag() + sets)
 }
 
 test "one pair is found among 128 components, and declaring it gives every size" {
   set_time_limit(120s)
-  var rng = random.new(8), measured = base_and_singles(real_size)
-  all = List.filled_by(128, flag => flag)
-  for _ in 0..1000 {
-    flags = Flags.of(all.filter(_ => rng.below(2) == 0))
-    measured.push(Build { flags, bytes: real_size(flags) })
-  }
-
+  var rng = random.new(8)
+  measured = measure_with_each_flag(dense_sets(edit rng, 1000))
   expect find_suspects(128, measured) == [Flags.of([3, 127])]
 
   model = fit_with(128, measured, [joint([3, 127])])
   expect model.cost_of_interaction(joint([3, 127]))?.to_int() == -700
-  expect answer(model, all) == "5,135,428 bytes"
+  expect answer(model, span(0, 127)) == "5,135,428 bytes"
 }
 
 test "builds that lack the higher flags leave every pair that has one as a suspect" {
   set_time_limit(120s)
   var rng = random.new(8)
-  drawn = List.filled_by(1000, _ => Flags.of(span(0, 63).filter(_ => rng.below(2) == 0)))
-  sets = drawn + [Flags.of(span(0, 127))]
-  measured =
-    base_and_singles(real_size) + sets.map(flags => Build { flags, bytes: real_size(flags) })
+  drawn = dense_sets(edit rng, 1000).map(lower_half)
+  measured = measure_with_each_flag(drawn + [Flags.of(span(0, 127))])
   expected =
     span(0, 126).flat_map(low => span(max(64, low + 1), 127).map(high => Flags.of([low, high])))
   expect expected.size == 6112 and find_suspects(128, measured) == expected
@@ -108,9 +96,7 @@ test "builds that lack the higher flags leave every pair that has one as a suspe
 
 test "all 8,128 pairs are suspects if only the build with every flag is off" {
   set_time_limit(120s)
-  everything = Flags.of(List.filled_by(128, flag => flag))
-  measured =
-    base_and_singles(real_size) + [Build { flags: everything, bytes: real_size(everything) }]
+  measured = measure_with_each_flag([Flags.of(span(0, 127))])
   found = find_suspects(128, measured).map(pair => pair.list())
   expect found.size == 8128 and found.all(pair => pair.size == 2)
   for at in 1..found.size { expect found[at - 1] < found[at] }

@@ -8,14 +8,14 @@ fn ask(model: Model, flags: [Int], usual: [Int]) -> Answer {
   model.size_of(Flags.of(flags), Flags.of(usual))
 }
 
-fn measure(flags: [Int]) -> Answer { :measure(Flags.of(flags)) }
+fn refusal(flags: [Int]) -> Answer { :measure(Flags.of(flags)) }
 
 test "one fit names a build with whichever usual flags are given" {
   model = fit(4, three())
-  expect model.size_of(Flags.of([0, 1, 2])) == measure([2])
-  expect ask(model, [0, 1, 2], usual: []) == measure([2])
-  expect ask(model, [0, 1, 2], usual: [0]) == measure([0, 2])
-  expect ask(model, [0, 1, 2], usual: [0, 1]) == measure([0, 1, 2])
+  expect model.size_of(Flags.of([0, 1, 2])) == refusal([2])
+  expect ask(model, [0, 1, 2], usual: []) == refusal([2])
+  expect ask(model, [0, 1, 2], usual: [0]) == refusal([0, 2])
+  expect ask(model, [0, 1, 2], usual: [0, 1]) == refusal([0, 1, 2])
   expect fit(4, three() + [build([0, 2], 1230)]).size_of(Flags.of([0, 1, 2])) == :size(1530)
 }
 
@@ -24,7 +24,7 @@ test "a size is that of just the flags that were asked about" {
   expect ask(model, [0, 1], usual: [0]) == :size(1500)
   expect ask(model, [1], usual: [0]) == :size(1300)
   expect ask(model, [], usual: [0]) == :size(1000)
-  expect ask(model, [1, 2], usual: [0]) == measure([0, 2])
+  expect ask(model, [1, 2], usual: [0]) == refusal([0, 2])
   expect ask(fit(4, three() + [build([0, 2], 1230)]), [1, 2], usual: [0]) == :size(1330)
 
   // It's given even if a usual flag's cost is open.
@@ -38,19 +38,19 @@ test "so is a size that no build could have" {
 
 test "usual flags are put on while the base is open" {
   model = fit(4, [build([0], 1200), build([0, 1], 1500)])
-  expect ask(model, [0, 1, 2], usual: [0]) == measure([0, 2])
-  expect ask(model, [0, 1, 2], usual: [0, 1]) == measure([0, 1, 2])
+  expect ask(model, [0, 1, 2], usual: [0]) == refusal([0, 2])
+  expect ask(model, [0, 1, 2], usual: [0, 1]) == refusal([0, 1, 2])
 }
 
 test "usual flags are put on beside an interaction whose cost is open" {
   model = fit_with(4, singles(), [joint([0, 1])])
-  expect ask(model, [0, 1, 2], usual: []) == measure([0, 1])
-  expect ask(model, [0, 1, 2], usual: [2]) == measure([0, 1, 2])
+  expect ask(model, [0, 1, 2], usual: []) == refusal([0, 1])
+  expect ask(model, [0, 1, 2], usual: [2]) == refusal([0, 1, 2])
 }
 
 test "usual flags can switch on an interaction whose cost is known" {
   measured = three() + [build([0, 1], 1350)]
-  expect ask(fit_with(4, measured, [joint([0, 1])]), [0, 3], usual: [0, 1]) == measure([0, 1, 3])
+  expect ask(fit_with(4, measured, [joint([0, 1])]), [0, 3], usual: [0, 1]) == refusal([0, 1, 3])
 
   refitted = fit_with(4, measured + [build([0, 1, 3], 1400)], [joint([0, 1])])
   expect ask(refitted, [0, 3], usual: [0, 1]) == :size(1250)
@@ -65,7 +65,7 @@ test "an unknown usual flag is rejected, after those that were asked about" {
 
 test "usual flags can be anywhere in the mask" {
   measured: List<Build> = [build([], 1000), build([64], 1100), build([127], 1500)]
-  expect ask(fit(128, measured), [5, 127], usual: [64, 127]) == measure([5, 64, 127])
+  expect ask(fit(128, measured), [5, 127], usual: [64, 127]) == refusal([5, 64, 127])
 
   refitted = fit(128, measured + [build([5, 64, 127], 1607)])
   expect ask(refitted, [5, 127], usual: [64, 127]) == :size(1507)
@@ -74,43 +74,43 @@ test "usual flags can be anywhere in the mask" {
 test "usual flags whose costs are open are put on if the build still settles the question" {
   // Flags 0 and 1 are only known as a bundle.
   bundled: List<Build> = [build([], 1000), build([0, 1], 1500)]
-  expect ask(fit(4, bundled), [2], usual: [0, 1]) == measure([0, 1, 2])
+  expect ask(fit(4, bundled), [2], usual: [0, 1]) == refusal([0, 1, 2])
   expect ask(fit(4, bundled + [build([0, 1, 2], 1530)]), [2], usual: [0, 1]) == :size(1030)
 
   // Flag 1 costs 100 bytes more than flag 0, so the build counts what's open twice.
   alike: List<Build> = [build([], 1000), build([0, 2], 1230), build([1, 2], 1330)]
-  expect ask(fit(4, alike), [0], usual: [1]) == measure([0, 1])
+  expect ask(fit(4, alike), [0], usual: [1]) == refusal([0, 1])
   expect ask(fit(4, alike + [build([0, 1], 1500)]), [0], usual: [1]) == :size(1200)
 
   // The interaction's cost is open, but it doesn't count in this build.
-  expect ask(fit_with(4, three(), [joint([0, 1])]), [2], usual: [0]) == measure([0, 2])
+  expect ask(fit_with(4, three(), [joint([0, 1])]), [2], usual: [0]) == refusal([0, 2])
 }
 
 test "a usual flag whose cost would hide the answer is left off, and the known ones stay on" {
-  expect ask(fit(4, three()), [2], usual: [3]) == measure([2])
-  expect ask(fit(4, three()), [1, 2], usual: [0, 3]) == measure([0, 2])
+  expect ask(fit(4, three()), [2], usual: [3]) == refusal([2])
+  expect ask(fit(4, three()), [1, 2], usual: [0, 3]) == refusal([0, 2])
 
   // A usual flag that was asked about stays on too.
-  expect ask(fit(4, three()), [2], usual: [2, 3]) == measure([2])
+  expect ask(fit(4, three()), [2], usual: [2, 3]) == refusal([2])
 
   // With the base open, a flag that's been on in every build has an open cost.
-  expect ask(fit(4, [build([0], 1200)]), [2], usual: [0]) == measure([2])
+  expect ask(fit(4, [build([0], 1200)]), [2], usual: [0]) == refusal([2])
 }
 
 test "a usual flag that would hide the answer takes off those that are only known as a bundle" {
   model = fit(4, [build([], 1000), build([0, 1], 1500)])
-  expect ask(model, [2], usual: [0, 1, 3]) == measure([2])
+  expect ask(model, [2], usual: [0, 1, 3]) == refusal([2])
 }
 
 test "usual flags are left off if they'd switch on an interaction whose cost is open" {
-  expect ask(fit_with(4, singles(), [joint([0, 3])]), [3], usual: [0, 2]) == measure([2, 3])
-  expect ask(fit_with(4, singles(), [joint([0, 1])]), [3], usual: [0, 1, 2]) == measure([2, 3])
-  expect ask(fit_with(4, [build([], 1000)], [shared_by([0, 1])]), [3], usual: [0]) == measure([3])
+  expect ask(fit_with(4, singles(), [joint([0, 3])]), [3], usual: [0, 2]) == refusal([2, 3])
+  expect ask(fit_with(4, singles(), [joint([0, 1])]), [3], usual: [0, 1, 2]) == refusal([2, 3])
+  expect ask(fit_with(4, [build([], 1000)], [shared_by([0, 1])]), [3], usual: [0]) == refusal([3])
 }
 
 test "usual flags never lead to a build that's been measured already" {
   model = fit(4, [build([], 1000), build([0, 1], 1500)])
-  expect ask(model, [0], usual: [1]) == measure([0])
+  expect ask(model, [0], usual: [1]) == refusal([0])
 }
 
 // This only compiles while `size_of` can stand for a function of just the flags.
@@ -118,5 +118,5 @@ type Sizer { size_of: fn(Model, Flags) -> Answer fails UnknownFlag }
 
 test "a program that stores size_of needs no change" {
   sizer = Sizer { size_of: Model.size_of }
-  expect sizer.size_of(fit(4, three()), Flags.of([0, 2])) == measure([2])
+  expect sizer.size_of(fit(4, three()), Flags.of([0, 2])) == refusal([2])
 }

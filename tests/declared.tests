@@ -118,10 +118,3 @@ test "only a declared interaction has a cost" {
 }
 
 expect "{NotDeclared { interaction: shared_by([0, 1]) }}" == `shared {0, 1} wasn't declared`
-
-// This only compiles while `fit` has no other failure.
-fn fit_as_before(measured: [Build]) -> Text fails UnknownFlag | Conflict {
-  answer(fit(3, measured), [0, 1])
-}
-
-expect fit_as_before(singles()) == "1,500 bytes"

@@ -1,4 +1,4 @@
-import flagsize { Build, ByteCount, Flags, Interaction, Model }
+import flagsize { Build, ByteCount, ComponentCount, Conflict, Flags, Interaction, Model, fit }
 import random
 import ./samples { Sample, dense_sets }
 
@@ -10,6 +10,11 @@ pub fn span(first: Int, last: Int) -> List<Int> {
 }
 
 pub fn answer(model: Model, flags: [Int]) -> Text { "{model.size_of(Flags.of(flags))}" }
+
+pub fn conflict_text(count: ComponentCount, measured: [Build]) -> Text {
+  _ = fit(count, measured) catch Conflict(conflict) { return "{conflict}" }
+  "no conflict"
+}
 
 pub fn shared_by(flags: [Int]) -> Interaction { :shared(Flags.of(flags)) }
 

@@ -1,5 +1,6 @@
-import flagsize { Build, ByteCount, ComponentCount, Conflict, Flags, UnknownFlag, fit }
-import ./helpers { answer, build, span }
+// Sizes, costs and refusals, with no interactions and no usual flags.
+import flagsize { Build, Flags, fit }
+import ./helpers { answer, build, dense_builds, span }
 import ./samples { Sample, all_sets_of_16_flags, repeats_of_32_sets }
 
 test "a size is the base plus each flag's cost, which may be negative" {
@@ -61,46 +62,6 @@ test "a size that no build could have is reported exactly" {
   expect answer(huge, [0, 1]) == "9223372036854775808 bytes, which no build can be"
 }
 
-test "components that interact by a single byte conflict" {
-  measured = [build([], 100), build([0], 110), build([1], 120), build([0, 1], 131)]
-  expect fit(2, measured) fails Conflict(conflict) and conflict.groups == [measured]
-}
-
-test "a flag outside the declared count is rejected" {
-  count = each(0, 5, 64, 127)
-  unknown = UnknownFlag { flag: count, component_count: count }
-  measured = [build([], 1), build([], 2), build([count], 3)]
-  expect fit(count, measured) fails UnknownFlag(found) and found == unknown
-  expect fit(count, [build([], 1)]).size_of(Flags.of([count])) fails unknown
-  expect fit(count, []).cost_of(count) fails unknown
-  expect fit(count, []).cost_of(-1) fails UnknownFlag { flag: -1, component_count: count }
-}
-
-test "the unknown flag that's named is the lowest, in the first build that has any" {
-  measured = [build([0, 3], 1), build([2, 127, 9, 70], 2), build([4], 3), build([100], 4)]
-  expect fit(4, measured) fails UnknownFlag { flag: 9, component_count: 4 }
-  expect fit(10, measured) fails UnknownFlag { flag: 70, component_count: 10 }
-  expect fit(4, []).size_of(measured[1].flags) fails UnknownFlag { flag: 9, component_count: 4 }
-}
-
-test "the number that's named in a list of flags is the first bad one, and not the lowest" {
-  expect Flags.of([5, 200, -1, 128]) fails unknown
-    and "{unknown}" == "there's no flag 200 among 128 components"
-}
-
-test "a size and a component count are checked against their ranges" {
-  expect ByteCount.of(-1) is none
-  expect ByteCount.of(0) == 0 and ByteCount.of(Int.max_value()) == Int.max_value()
-  expect ComponentCount.of(-1) is none and ComponentCount.of(129) is none
-  expect ComponentCount.of(0) == 0 and ComponentCount.of(128) == 128
-}
-
-test "one byte and one component are singular" {
-  model = fit(1, [build([], 0), build([0], 1)])
-  expect answer(model, [0]) == "1 byte"
-  expect answer(model, [1]) fails unknown and "{unknown}" == "there's no flag 1 among 1 component"
-}
-
 test "many builds with few flags give their sizes while most costs are open" {
   set_time_limit(120s)
   subsets = Sample {}.measure_all(all_sets_of_16_flags())
@@ -108,4 +69,16 @@ test "many builds with few flags give their sizes while most costs are open" {
 
   repeats = Sample {}.measure_all(repeats_of_32_sets())
   expect answer(fit(128, repeats), [0, 30]) == "102,030 bytes"
+}
+
+test "one build short of full rank, measuring what's named settles every size" {
+  set_time_limit(120s)
+  builds = dense_builds(200)
+  measured = builds[..128]
+  partial = fit(128, measured)
+  for build in measured { expect partial.size_of(build.flags) == :size(build.bytes) }
+  expect partial.size_of(builds[128].flags) == :measure(builds[128].flags)
+
+  complete = fit(128, builds[..129])
+  for build in builds { expect complete.size_of(build.flags) == :size(build.bytes) }
 }

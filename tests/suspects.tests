@@ -1,3 +1,4 @@
+// The pairs of flags that would end a conflict.
 import flagsize {
   Build, Conflict, Flags, Interaction, TooFewFlags, UnknownFlag, find_suspects, fit_with,
 }

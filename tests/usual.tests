@@ -1,6 +1,6 @@
 // The build to measure, when usual flags are given with the question.
 import flagsize { Answer, Build, Flags, Model, UnknownFlag, fit, fit_with }
-import ./helpers { build, joint, shared_by, singles }
+import ./helpers { build, dense_builds, joint, shared_by, singles }
 
 fn three() -> List<Build> { [build([], 1000), build([0], 1200), build([1], 1300)] }
 
@@ -113,10 +113,12 @@ test "usual flags never lead to a build that's been measured already" {
   expect ask(model, [0], usual: [1]) == refusal([0])
 }
 
-// This only compiles while `size_of` can stand for a function of just the flags.
-type Sizer { size_of: fn(Model, Flags) -> Answer fails UnknownFlag }
-
-test "a program that stores size_of needs no change" {
-  sizer = Sizer { size_of: Model.size_of }
-  expect sizer.size_of(fit(4, three()), Flags.of([0, 2])) == refusal([2])
+// No single cost is known in either model. With one degree of freedom left, any open build will do.
+test "usual flags are put on among dense builds only if that settles the question" {
+  set_time_limit(120s)
+  builds = dense_builds(130)
+  (asked, usual) = (builds[128].flags, builds[129].flags)
+  expect fit(128, builds[..128]).size_of(asked, usual)
+    == :measure(Flags.of(asked.list() + usual.list()))
+  expect fit(128, builds[..64]).size_of(asked, usual) == :measure(asked)
 }

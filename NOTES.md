@@ -16,5 +16,5 @@ None.
 
 ## Other rules
 - **The build to measure.** A flag that I asked about stays in it while it's in any interaction whose cost is open, even one that doesn't count in that build. So it may be the very set that I asked about, or the empty one. If my usual flags can't all be put on, those that are needn't be as many as could be.
-- **Which conflict is shown.** The order of my builds doesn't change it, unless a flag set has several sizes. Then each such set has a pair, which is its first measurement and the first that differs, and the pairs are in the order in which the sets first differed. Otherwise a single flag with two costs comes ahead of any other conflict of four. Builds with few flags are preferred: no conflict of the same kind is made of builds that all have fewer flags than the fullest that's shown. That gives way if builds that are nearly alike show a conflict in fewer builds, and to find those, each build is compared with the 1,000 before it in order of flag count. If the conflict still has more than four builds, it gives way to two editions that disagree on a bundle, which needn't be the ones with the fewest flags.
+- **Which conflict is shown.** The order of my builds doesn't change it, unless a flag set has several sizes. Then the pairs are in the order in which the sets first differed. Otherwise a single flag with two costs comes ahead of any other conflict of four. Builds with few flags are preferred: no conflict of the same kind is made of builds that all have fewer flags than the fullest that's shown. That gives way if builds that are nearly alike show a conflict in fewer builds, and to find those, each build is compared with the 1,000 before it in order of flag count. If the conflict still has more than four builds, it gives way to two editions that disagree on a bundle, which needn't be the ones with the fewest flags.
 - **Which mistake is named.** Fitting and finding suspects reject the same things, ahead of any conflict. Interactions are checked first, in the order given: for the lowest unknown flag, and then for having fewer than two flags. Then the lowest unknown flag is named in the first build that has any. A question names the lowest unknown flag that I asked about, or else the lowest usual one, even if the size is known. `Flags.of` names the first number in its list that's outside 0 to 127, and gives the count as 128. Asking for the cost of an interaction that I didn't declare is rejected as undeclared, even if it also has an unknown flag or too few.

@@ -34,10 +34,10 @@ pub fn Product.weights_of(self, enabled: Flags) -> List<Int> {
 }
 
 // Returns where a flag is among those weights, which is also where the solver keeps its cost.
-pub fn flag_column(flag: Size) -> Size { flag + 1 }
+pub fn flag_column(flag: Size) -> Int { flag + 1 }
 
 // Returns the same for `product.interactions[at]`.
-pub fn interaction_column(product: Product, at: Size) -> Size { product.component_count + at + 1 }
+pub fn interaction_column(product: Product, at: Size) -> Int { product.component_count + at + 1 }
 
 // Returns, for each interaction, whether it counts in just one of two builds.
 pub fn Product.switches(self, off: Flags, on: Flags) -> List<Bool> {

@@ -50,8 +50,8 @@ fn Model.with_known_flags_as_usual(self, enabled: Flags, usual: Flags) -> Flags 
 }
 
 // Returns true if a flag's own cost is known, and so is that of each interaction that it's in.
-fn Model.knows_all_costs(self, flag: Int) -> Bool {
-  proved require 0 <= flag < @component_count
+fn Model.knows_all_costs(self, flag: Size) -> Bool {
+  proved require flag < @component_count
   claim result == @fixes_all_costs(flag)
 
   for at, interaction in @product.interactions {

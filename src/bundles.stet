@@ -144,7 +144,6 @@ fn disagreement(product: Product, pairs: [Pair]) -> (Pair, Pair)? {
 
   var firsts = FirstPairs()
   for at, pair in pairs {
-    invariant firsts.are_by_step(product)
     invariant every first: Pair {
       if firsts.has(first) { pairs.has(first) }
     }

@@ -79,12 +79,8 @@ proof fn known_flags_make_no_difference(model: Model, missing: Flags, enabled: F
       model.solutions.fixes(term + 1)
     }
   } by {
-    if product.is_on(term, missing) != product.is_on(term, enabled) {
-      if term < product.component_count {
-        prove model.fixes_cost(term)
-      } else {
-        prove model.fixes_interaction(term - product.component_count)
-      }
+    if term >= product.component_count {
+      prove model.fixes_interaction(term - product.component_count)
     }
   }
 

@@ -35,6 +35,8 @@ pub proof fn square_is_minimal(product: Product, group: [Build], shown: [Build])
     flags.same_flags_are_equal(group[1].flags, group[3].flags)
     flag = flags.differing_flag(bundle, Flags {})
     other = flags.differing_flag(group[0].flags, group[2].flags)
+
+    // So they're two different flags.
     prove bundle.has(flag) and not bundle.has(other)
     prove group[1].flags.has(flag) and flag < product.component_count
     prove other < product.component_count

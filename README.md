@@ -111,7 +111,7 @@ These times are for 128 components, and can vary by 40% from run to run. A dense
 | 1,000 dense, with 16 interactions | 0.2 s | 1 s | 1.5 to 3 s | interactions.stet |
 | The same with 128 interactions | 1 s | 6 s | 6 s | |
 | The same with 384 interactions | 12 s | 2 minutes | 1.5 minutes | |
-| 100,000 that leave 6,112 suspects | | | 2 to 2.5 minutes | suspects.stet |
+| 100,000 that leave 6,112 suspects | | | 2 to 3 minutes | suspects.stet |
 
 - A question takes some microseconds. While many costs are open, each question or dense build can take 0.1 ms, and usual flags can add as much to a refusal.
 - There's no limit on interactions, but hundreds are slow, and thousands can take gigabytes.

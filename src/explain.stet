@@ -9,7 +9,7 @@
 // 4. changes.stet compares builds that are nearly alike, and replaces 3's group with a smaller one.
 //    It finds three things that 5 can't: a few builds that aren't a square, as when a bundle's
 //    flags were measured one at a time; a change that turns some flags on and others off; and a
-//    bundle beyond 5's limit. But it's a guess, which unlike editions or other builds can mislead.
+//    bundle beyond 5's limit. But it's a guess, and can miss them all.
 // 5. bundles.stet finds a bundle with two costs, in four builds, however unlike the editions are.
 //    It compares every two builds, so it's only tried if the group still has more than four.
 import ./builds { Build, fewest_flags_first, has_remeasured_set, nothing_fits }
